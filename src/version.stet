@@ -1,0 +1,37 @@
+// Names for edits, and version vectors, which say which edits a device had when it made one.
+// Nothing here depends on a clock, since disconnected devices don't agree on the time.
+
+// Each device numbers its own edits from 0.
+pub data EditId { author: Text, number: Size }
+
+// A set of edits. A device takes each author's edits in order, so a count for each is enough.
+pub type Version { counts: Map<Text, Size> = Map() }
+
+pub fn Version.new() -> Version { Version {} }
+
+pub fn Version.count(self, author: Str) -> Size { @counts.get(author) else 0 }
+
+pub fn Version.has(self, id: EditId) -> Bool { id.number < @count(id.author) }
+
+// Adds the author's next edit.
+pub fn Version.advance(edit self, author: Str) {
+  claim @count(author) == (old self).count(author) + 1
+  claim every other: Text { other == author or @count(other) == (old self).count(other) }
+
+  @counts[author] = @count(author) + 1
+}
+
+// Who made an edit, and which edits they had then.
+pub data Origin { author: Text, seen: Version }
+
+pub fn Origin.id(self) -> EditId { EditId { author: @author, number: @seen.count(@author) } }
+
+test "an edit has seen its author's earlier edits, but not itself" {
+  var seen = Version()
+  first = Origin { author: "ann", seen }
+  seen.advance("ann")
+  second = Origin { author: "ann", seen }
+  expect first.id() == EditId { author: "ann", number: 0 } and second.id().number == 1
+  expect second.seen.has(first.id()) and not second.seen.has(second.id())
+  expect not second.seen.has(EditId { author: "bob", number: 0 })
+}
