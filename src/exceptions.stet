@@ -1,0 +1,64 @@
+// The edits to one occurrence, and how they merge.
+import ./pattern { Day }
+import ./version { EditId, Origin }
+
+// A time of day, in minutes from midnight.
+pub type Minute = Int where 0 <= it < 24 * 60
+
+pub data Slot { day: Day, minute: Minute }
+
+pub type Action =
+  | cancel
+  | move(Slot)
+  | restore  // Puts the occurrence back as the series has it.
+  | dismiss  // Withdraws the author's own exceptions.
+
+pub type Effect = canceled | moved(Slot)
+pub data Exception { id: EditId, effect: Effect }
+
+// An edit never replaces an exception that its author hadn't seen.
+pub fn replaces(origin: Origin, action: Action, exception: Exception) -> Bool {
+  claim if result { origin.seen.has(exception.id) }
+  claim if result and exception.effect is :canceled {
+    action is :restore or (action is :dismiss and origin.author == exception.id.author)
+  }
+
+  if not origin.seen.has(exception.id) { return false }
+  match action {
+    :cancel | :move(_) => exception.effect is :moved(_)
+    :restore => true
+    :dismiss => origin.author == exception.id.author
+  }
+}
+
+pub fn made(origin: Origin, action: Action) -> Exception? {
+  match action {
+    :cancel => Exception { id: origin.id(), effect: :canceled }
+    :move(slot) => Exception { id: origin.id(), effect: :moved(slot) }
+    :restore | :dismiss => none
+  }
+}
+
+// `standing` holds an occurrence's exceptions that nothing has replaced. Concurrent ones all stay,
+// even though only one takes effect, since each has to be listed if they're ever stranded.
+pub fn apply(edit standing: List<Exception>, origin: Origin, action: Action) {
+  claim every exception: Exception {
+    standing.has(exception)
+      == (made(origin, action) == exception
+        or ((old standing).has(exception) and not replaces(origin, action, exception)))
+  }
+
+  standing.retain(exception => not replaces(origin, action, exception))
+  if made(origin, action) is some(exception) { standing.push(exception) }
+}
+
+// The exception that takes effect. A cancellation beats a move, and then the first name wins.
+pub fn winner(standing: [Exception]) -> Exception? {
+  claim (result is none) == standing.is_empty()
+  claim if result is some(chosen) {
+    standing.has(chosen)
+      and (chosen.effect is :canceled) == standing.any(exception => exception.effect is :canceled)
+  }
+
+  standing.min_by(exception => (exception.effect is not :canceled, exception.id.author[..]))
+}
