@@ -12,19 +12,20 @@ pub type Repeat =
   | weekly(List<Weekday>)
   | monthly(time.Day)  // A month that doesn't have this day is skipped.
 
-// Repeats every `interval` days, weeks or months, counted from the one that `start` is in.
-pub data Pattern { start: Day, repeat: Repeat, interval: Interval = 1 }
+// Repeats every `interval` days, weeks or months.
+pub data Pattern { repeat: Repeat, interval: Interval = 1 }
 
-pub fn Pattern.includes(self, day: Day) -> Bool {
-  claim if result { day >= @start }
+// The intervals are counted from the day, week or month that `start` is in.
+pub fn Pattern.includes(self, start: Day, day: Day) -> Bool {
+  claim if result { day >= start }
 
-  if day < @start { return false }
+  if day < start { return false }
   match @repeat {
-    :daily => (day - @start) % @interval == 0
-    :weekly(weekdays) => weekdays.has(weekday(day)) and (week(day) - week(@start)) % @interval == 0
+    :daily => (day - start) % @interval == 0
+    :weekly(weekdays) => weekdays.has(weekday(day)) and (week(day) - week(start)) % @interval == 0
     :monthly(day_of_month) => {
       date = time.Date.from_day_number(day)
-      date.day == day_of_month and (month(day) - month(@start)) % @interval == 0
+      date.day == day_of_month and (month(day) - month(start)) % @interval == 0
     }
   }
 }

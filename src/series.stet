@@ -1,0 +1,142 @@
+// One repeating event: its schedule, and its exceptions, each kept under its original date.
+import ./exceptions { Action, Exception, Minute, Slot }
+import ./pattern { Day, Pattern }
+import ./timeline { Timeline }
+import ./version { Origin }
+
+// A pattern, and the day from which it counts.
+data Rhythm { pattern: Pattern, start: Day }
+
+pub type Series {
+  pub readonly first_day: Day,
+  rhythms: Timeline<Rhythm>,
+  minutes: Timeline<Minute>,
+  standing: Map<Day, List<Exception>> = Map(),
+}
+
+// Changes the pattern, the time or both. With a `from`, it's a split, and without one it's a change
+// to the whole series.
+pub data Revision { from: Day? = none, pattern: Pattern? = none, minute: Minute? = none }
+
+// An occurrence as an agenda shows it, with the exception that takes effect, if it has any.
+pub data Occurrence { original: Day, slot: Slot, exception: Exception? }
+
+pub fn Series.new(first_day: Day, pattern: Pattern, minute: Minute) -> Series {
+  Series {
+    first_day,
+    rhythms: Timeline.new(Rhythm { pattern, start: first_day }),
+    minutes: Timeline.new(minute),
+  }
+}
+
+// Whether the series has an occurrence with this original date, even a canceled or a moved one.
+pub fn Series.occurs(self, day: Day) -> Bool {
+  rhythm = @rhythms.at(day)
+  rhythm.pattern.includes(rhythm.start, day)
+}
+
+pub fn Series.exceptions_on(self, day: Day) -> [Exception] { @standing.get(day) else [] }
+
+pub fn Series.is_canceled(self, day: Day) -> Bool {
+  @exceptions_on(day).any(exception => exception.effect is :canceled)
+}
+
+pub fn Series.revise(edit self, origin: Origin, revision: Revision) {
+  // No revision touches an exception, and a new time neither adds nor removes an occurrence.
+  claim every day: Day { @exceptions_on(day) == (old self).exceptions_on(day) }
+  claim if revision.pattern is none {
+    every day: Day { @occurs(day) == (old self).occurs(day) }
+  }
+
+  from = revision.from else @first_day
+  if revision.pattern is some(pattern) {
+    @rhythms.change(origin, from, Rhythm { pattern, start: from })
+  }
+
+  if revision.minute is some(minute) { @minutes.change(origin, from, minute) }
+}
+
+pub fn Series.edit_occurrence(edit self, origin: Origin, original: Day, action: Action) {
+  // It affects no other day.
+  claim every day: Day {
+    day == original or @exceptions_on(day) == (old self).exceptions_on(day)
+  }
+
+  claim every day: Day { @occurs(day) == (old self).occurs(day) }
+
+  // A cancellation takes effect, and no move undoes one.
+  claim if action is :cancel { @is_canceled(original) }
+  claim if action is :move(_) and (old self).is_canceled(original) { @is_canceled(original) }
+
+  exceptions.apply(edit @standing.get_or_insert(original, []), origin, action)
+}
+
+// What the occurrence with this original date looks like, if the series has one.
+pub fn Series.occurrence(self, original: Day) -> Occurrence? {
+  claim (result is not none) == @occurs(original)
+  claim if result is some(shown) and @exceptions_on(original).is_empty() {
+    shown.slot.day == original
+  }
+
+  claim if result is some(shown) {
+    shown.original == original and (shown.exception?.effect == :canceled) == @is_canceled(original)
+  }
+
+  if not @occurs(original) { return none }
+  exception = exceptions.winner(@exceptions_on(original))
+  slot = match exception?.effect {
+    some(:moved(target)) => target
+    some(:canceled) | none => Slot { day: original, minute: @minutes.at(original) }
+  }
+
+  Occurrence { original, slot, exception }
+}
+
+// The occurrences that fall on the days from `first` to `last`, wherever they were moved from.
+pub fn Series.agenda(self, first: Day, last: Day) -> List<Occurrence> {
+  // Each occurrence in the range is listed exactly once, and nothing else is.
+  claim every shown in result { @occurrence(shown.original) == shown }
+  claim every day: Day {
+    result.count(shown => shown.original == day) == if @falls_in(day, first, last) { 1 } else { 0 }
+  }
+
+  var listed = List<Occurrence>()
+  originals = @candidates(first, last)
+  for original in originals {
+    invariant every shown in listed { @occurrence(shown.original) == shown }
+    invariant every day: Day {
+      listed.count(shown => shown.original == day)
+        == if originals.has(day) and not _rest.has(day) and @falls_in(day, first, last) {
+          1
+        } else {
+          0
+        }
+    }
+
+    if @occurrence(original) is some(shown) and first <= shown.slot.day <= last {
+      listed.push(shown)
+    }
+  }
+
+  listed
+}
+
+pub spec fn Series.falls_in(self, original: Day, first: Day, last: Day) -> Bool {
+  @occurrence(original) is some(due) and first <= due.slot.day <= last
+}
+
+// Every original date whose occurrence could fall in the range.
+fn Series.candidates(self, first: Day, last: Day) -> Set<Day> {
+  claim every day: Day {
+    result.has(day) == (first <= day <= last or @standing.has(day))
+  }
+
+  var days = Set.of(@standing.keys())
+  for next in first..last + 1 {
+    invariant every day: Day { days.has(day) == (first <= day < next or @standing.has(day)) }
+
+    days.add(next)
+  }
+
+  days
+}

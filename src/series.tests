@@ -1,0 +1,59 @@
+import ./helpers { jan, made_by }
+
+const nine = 9 * 60
+const ten = 10 * 60
+const tuesdays = Pattern { repeat: :weekly([:tue]) }
+
+fn standup() -> Series { Series(jan(4), Pattern { repeat: :weekly([:mon]) }, nine) }
+
+// Each occurrence in January as its day and hour, such as "4@9", with an x if it's canceled.
+fn Series.january(self) -> Text {
+  @agenda(jan(1), jan(31))
+    .sorted_by(shown => shown.slot.day)
+    .map(shown => {
+      mark = if shown.exception?.effect == :canceled { "x" } else { "" }
+      "{shown.slot.day - jan(1) + 1}@{shown.slot.minute / 60}{mark}"
+    })
+    .join(" ")
+}
+
+test "a series meets from its first day on" {
+  expect standup().january() == "4@9 11@9 18@9 25@9"
+  expect standup().agenda(jan(-20), jan(3)).is_empty()
+}
+
+test "overlapping splits show each occurrence once" {
+  var series = standup()
+  series.revise(made_by("ann"), Revision { from: jan(18), minute: 11 * 60 })
+  series.revise(made_by("bob"), Revision { from: jan(11), minute: ten })
+  expect series.january() == "4@9 11@10 18@11 25@11"
+}
+
+test "a new pattern and a concurrent new time both take effect" {
+  var series = standup()
+  series.revise(made_by("ann"), Revision { minute: ten })
+  series.revise(made_by("bob"), Revision { from: jan(18), pattern: tuesdays })
+  expect series.january() == "4@10 11@10 19@10 26@10"
+}
+
+test "a split's pattern counts from the split" {
+  var series = standup()
+  fortnightly = Pattern { repeat: :weekly([:mon]), interval: 2 }
+  series.revise(made_by("ann"), Revision { from: jan(11), pattern: fortnightly })
+  expect series.january() == "4@9 11@9 25@9"
+}
+
+test "exceptions outlast a new time" {
+  var series = standup()
+  series.edit_occurrence(made_by("ann"), jan(11), :cancel)
+  series.edit_occurrence(made_by("cat"), jan(18), :move(Slot { day: jan(20), minute: nine }))
+  series.revise(made_by("bob", ["ann"]), Revision { minute: ten })
+  expect series.january() == "4@10 11@10x 20@9 25@10"
+}
+
+test "a moved occurrence is in the range that it was moved to" {
+  var series = standup()
+  series.edit_occurrence(made_by("ann"), jan(32), :move(Slot { day: jan(29), minute: ten }))
+  series.edit_occurrence(made_by("bob"), jan(4), :move(Slot { day: jan(40), minute: ten }))
+  expect series.january() == "11@9 18@9 25@9 29@10"
+}
