@@ -21,6 +21,9 @@ pub data Revision { from: Day? = none, pattern: Pattern? = none, minute: Minute?
 // An occurrence as an agenda shows it, with the exception that takes effect, if it has any.
 pub data Occurrence { original: Day, slot: Slot, exception: Exception? }
 
+// An exception whose original date no longer has an occurrence.
+pub data Stranded { original: Day, exception: Exception }
+
 pub fn Series.new(first_day: Day, pattern: Pattern, minute: Minute) -> Series {
   Series {
     first_day,
@@ -63,6 +66,14 @@ pub fn Series.edit_occurrence(edit self, origin: Origin, original: Day, action: 
   }
 
   claim every day: Day { @occurs(day) == (old self).occurs(day) }
+
+  // An exception only goes if the edit's author had seen it, and only its own author can dismiss
+  // it.
+  claim every exception in (old self).exceptions_on(original) {
+    @exceptions_on(original).has(exception)
+      or (origin.seen.has(exception.id)
+        and (action is not :dismiss or origin.author == exception.id.author))
+  }
 
   // A cancellation takes effect, and no move undoes one.
   claim if action is :cancel { @is_canceled(original) }
@@ -139,4 +150,28 @@ fn Series.candidates(self, first: Day, last: Day) -> Set<Day> {
   }
 
   days
+}
+
+// These are kept, and apply again if a later pattern brings their dates back.
+pub fn Series.stranded(self) -> List<Stranded> {
+  // Every exception that fits no occurrence is listed, and no other.
+  claim every item: Stranded {
+    result.has(item)
+      == (@exceptions_on(item.original).has(item.exception) and not @occurs(item.original))
+  }
+
+  var listed = List<Stranded>()
+  for original, standing in @standing {
+    invariant every item: Stranded {
+      listed.has(item)
+        == (not _rest.has(item.original)
+          and @exceptions_on(item.original).has(item.exception)
+          and not @occurs(item.original))
+    }
+
+    if @occurs(original) { continue }
+    listed.append(standing.map(exception => Stranded { original, exception }))
+  }
+
+  listed
 }

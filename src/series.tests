@@ -57,3 +57,36 @@ test "a moved occurrence is in the range that it was moved to" {
   series.edit_occurrence(made_by("bob"), jan(4), :move(Slot { day: jan(40), minute: ten }))
   expect series.january() == "11@9 18@9 25@9 29@10"
 }
+
+fn Series.stranded_authors(self) -> List<Text> { @stranded().map(item => item.exception.id.author) }
+
+test "a new pattern strands an exception, and the old pattern brings it back" {
+  var series = standup()
+  series.edit_occurrence(made_by("ann"), jan(11), :cancel)
+  expect series.stranded().is_empty()
+
+  series.revise(made_by("bob"), Revision { pattern: tuesdays })
+  expect series.january() == "5@9 12@9 19@9 26@9"
+  expect series.stranded_authors() == ["ann"] and series.stranded()[0].original == jan(11)
+
+  series.revise(made_by("bob", ["bob"]), Revision { pattern: Pattern { repeat: :weekly([:mon]) } })
+  expect series.january() == "4@9 11@9x 18@9 25@9" and series.stranded().is_empty()
+}
+
+test "a stranded move doesn't double the occurrence that took its place" {
+  var series = standup()
+  series.edit_occurrence(made_by("ann"), jan(11), :move(Slot { day: jan(12), minute: ten }))
+  series.revise(made_by("bob"), Revision { from: jan(11), pattern: tuesdays })
+  expect series.january() == "4@9 12@9 19@9 26@9" and series.stranded_authors() == ["ann"]
+}
+
+test "an exception that lost to a concurrent one is stranded too" {
+  var series = standup()
+  series.edit_occurrence(made_by("ann"), jan(11), :cancel)
+  series.edit_occurrence(made_by("bob"), jan(11), :move(Slot { day: jan(12), minute: ten }))
+  series.revise(made_by("cat"), Revision { pattern: tuesdays })
+  expect series.stranded_authors() == ["ann", "bob"]
+
+  series.edit_occurrence(made_by("ann", ["ann", "bob", "cat"]), jan(11), :dismiss)
+  expect series.stranded_authors() == ["bob"]
+}
