@@ -1,0 +1,136 @@
+// All of one device's series, the edits that change them, and what an agenda shows.
+import ./exceptions { Action, Minute }
+import ./pattern { Day, Pattern }
+import ./series { Occurrence, Revision, Series, Stranded }
+import ./version { Origin }
+
+// Disconnected devices may choose the same name, and then they've made two series.
+pub data SeriesId { creator: Text, name: Text }
+
+pub data NewSeries { name: Text, first_day: Day, pattern: Pattern, minute: Minute }
+
+pub type Change =
+  | create(NewSeries)
+  | revise(SeriesId, Revision)
+  | occurrence(SeriesId, original: Day, Action)
+
+// What devices save and exchange.
+pub data Edit { origin: Origin, change: Change }
+
+pub type Calendar { pub readonly series: Map<SeriesId, Series> = Map() }
+
+pub data Entry { series: SeriesId, occurrence: Occurrence }
+pub data StrandedEntry { series: SeriesId, stranded: Stranded }
+
+pub fn Calendar.new() -> Calendar { Calendar {} }
+
+pub fn Calendar.named(self, name: Str) -> List<SeriesId> {
+  @series.keys().filter(id => id.name == name)
+}
+
+// Call this once for each edit, after all those that its author had seen. Any such order gives the
+// same agenda.
+pub fn Calendar.apply(edit self, update: Edit) {
+  // An occurrence that's canceled stays canceled when a series' time changes.
+  claim if update.change is :revise(_, revision) and revision.pattern is none {
+    every id: SeriesId, day: Day {
+      if (old self).shows_canceled(id, day) { @shows_canceled(id, day) }
+    }
+  }
+
+  match update.change {
+    :create(new) => {
+      id = SeriesId { creator: update.origin.author, name: new.name }
+      @series[id] = Series(new.first_day, new.pattern, new.minute)
+    }
+    :revise(id, revision) => @series[id].revise(update.origin, revision)
+    :occurrence(id, day, action) => @series[id].edit_occurrence(update.origin, day, action)
+  }
+}
+
+pub spec fn Calendar.shows_canceled(self, id: SeriesId, day: Day) -> Bool {
+  @series.get(id) is some(one) and one.occurs(day) and one.is_canceled(day)
+}
+
+pub spec fn Calendar.falls_in(self, id: SeriesId, original: Day, first: Day, last: Day) -> Bool {
+  @series.get(id) is some(one) and one.falls_in(original, first, last)
+}
+
+pub spec fn Calendar.strands(self, id: SeriesId, item: Stranded) -> Bool {
+  @series.get(id) is some(one)
+    and one.exceptions_on(item.original).has(item.exception)
+    and not one.occurs(item.original)
+}
+
+// The occurrences on the days from `first` to `last`, in order of time.
+pub fn Calendar.agenda(self, first: Day, last: Day) -> List<Entry> {
+  // Each occurrence in the range is listed exactly once, as its series has it.
+  claim every id: SeriesId, day: Day {
+    result.count(entry => entry.series == id and entry.occurrence.original == day)
+      == if @falls_in(id, day, first, last) { 1 } else { 0 }
+  }
+
+  claim every entry in result {
+    (entry.occurrence.exception?.effect == :canceled)
+      == @shows_canceled(entry.series, entry.occurrence.original)
+  }
+
+  var entries = List<Entry>()
+  for key, one in @series {
+    invariant every id: SeriesId, day: Day {
+      entries.count(entry => entry.series == id and entry.occurrence.original == day)
+        == if not _rest.has(id) and @falls_in(id, day, first, last) { 1 } else { 0 }
+    }
+
+    invariant every entry in entries {
+      (entry.occurrence.exception?.effect == :canceled)
+        == @shows_canceled(entry.series, entry.occurrence.original)
+    }
+
+    entries.append(entries_of(key, one.agenda(first, last)))
+  }
+
+  entries.sort_by(entry => {
+    shown = entry.occurrence
+    (
+      shown.slot.day,
+      shown.slot.minute,
+      entry.series.name[..],
+      entry.series.creator[..],
+      shown.original,
+    )
+  })
+
+  entries
+}
+
+fn entries_of(series: SeriesId, occurrences: [Occurrence]) -> List<Entry> {
+  claim every entry in result { entry.series == series and occurrences.has(entry.occurrence) }
+  claim every id: SeriesId, day: Day {
+    result.count(entry => entry.series == id and entry.occurrence.original == day)
+      == if id == series { occurrences.count(shown => shown.original == day) } else { 0 }
+  }
+
+  occurrences.map(occurrence => Entry { series, occurrence })
+}
+
+// Every stranded exception, in order of original date. It takes no range, so that none is hidden.
+pub fn Calendar.stranded(self) -> List<StrandedEntry> {
+  claim every entry: StrandedEntry { result.has(entry) == @strands(entry.series, entry.stranded) }
+
+  var entries = List<StrandedEntry>()
+  for key, one in @series {
+    invariant every entry: StrandedEntry {
+      entries.has(entry) == (not _rest.has(entry.series) and @strands(entry.series, entry.stranded))
+    }
+
+    entries.append(one.stranded().map(stranded => StrandedEntry { series: key, stranded }))
+  }
+
+  entries.sort_by(entry => {
+    item = entry.stranded
+    (item.original, entry.series.name[..], entry.series.creator[..], item.exception.id.author[..])
+  })
+
+  entries
+}
