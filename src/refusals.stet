@@ -1,0 +1,43 @@
+// Which changes a device refuses from its own user. An edit from another device is never refused,
+// since it made sense where it was made, and every device has to end up with the same edits.
+import ./calendar { Calendar, Change }
+import ./exceptions { Action }
+import ./pattern { Day }
+import ./series { Series }
+
+pub table Refusal    | message: Str {
+  name_taken         | "there's already a series with that name"
+  unknown_series     | "this device has no such series"
+  before_start       | "the series starts after that date"
+  no_occurrence      | "no occurrence has that original date"
+  is_canceled        | "that occurrence is canceled"
+  nothing_to_restore | "that occurrence isn't canceled or moved"
+  nothing_to_dismiss | "this device has no stranded exception of its own on that date"
+}
+
+pub fn refusal(known: Calendar, author: Str, change: Change) -> Refusal? {
+  match change {
+    :create(new) => if known.named(new.name).is_empty() { none } else { :name_taken }
+    :revise(id, revision) => {
+      one = known.series.get(id) else return :unknown_series
+      if revision.from is some(from) and from < one.first_day { :before_start } else { none }
+    }
+    :occurrence(id, day, action) => {
+      one = known.series.get(id) else return :unknown_series
+      action_refusal(one, author, day, action)
+    }
+  }
+}
+
+fn action_refusal(one: Series, author: Str, day: Day, action: Action) -> Refusal? {
+  standing = one.exceptions_on(day)
+  match action {
+    :cancel | :move(_) | :restore if not one.occurs(day) => :no_occurrence
+    :cancel | :move(_) => if one.is_canceled(day) { :is_canceled } else { none }
+    :restore => if standing.is_empty() { :nothing_to_restore } else { none }
+    :dismiss => {
+      has_own = standing.any(exception => exception.id.author == author)
+      if has_own and not one.occurs(day) { none } else { :nothing_to_dismiss }
+    }
+  }
+}

@@ -1,0 +1,60 @@
+import ./calendar { Edit, NewSeries, SeriesId }
+import ./exceptions { Slot }
+import ./helpers { jan, made_by }
+import ./pattern { Pattern }
+import ./series { Revision }
+
+const standup = SeriesId { creator: "ann", name: "standup" }
+const daily = Pattern { repeat: :daily }
+const creation = NewSeries { name: "standup", first_day: jan(4), pattern: daily, minute: 540 }
+
+// Meets on the 4th to the 9th, and then on Mondays. Ann has canceled the 5th and the 12th.
+fn sample() -> Calendar {
+  split = Revision { from: jan(10), pattern: Pattern { repeat: :weekly([:mon]) } }
+  changes: List<Change> = [
+    :create(creation),
+    :occurrence(standup, jan(5), :cancel),
+    :occurrence(standup, jan(12), :cancel),
+    :revise(standup, split),
+  ]
+
+  var known = Calendar()
+  for count, change in changes {
+    known.apply(Edit { origin: made_by("ann", List.filled(count, "ann")), change })
+  }
+
+  known
+}
+
+fn refusal_on(day: Int, action: Action, author: Str = "bob") -> Refusal? {
+  refusal(sample(), author, :occurrence(standup, jan(day), action))
+}
+
+test "a name is only used once" {
+  expect refusal(sample(), "bob", :create(creation)) == :name_taken
+  expect refusal(Calendar(), "bob", :create(creation)) is none
+}
+
+test "a split needs a series that has started" {
+  expect refusal(sample(), "bob", :revise(standup, Revision { from: jan(4), minute: 0 })) is none
+  early: Change = :revise(standup, Revision { from: jan(3), minute: 0 })
+  expect refusal(sample(), "bob", early) == :before_start
+  expect refusal(Calendar(), "bob", early) == :unknown_series
+  expect refusal(Calendar(), "bob", :occurrence(standup, jan(4), :cancel)) == :unknown_series
+}
+
+test "only an occurrence that takes place can be moved or canceled" {
+  action = each(Action.cancel, Action.move(Slot { day: jan(1), minute: 0 }))
+  expect refusal_on(4, action) is none
+  expect refusal_on(5, action) == :is_canceled
+  expect refusal_on(13, action) == :no_occurrence
+}
+
+test "anyone can restore an occurrence, but only its author can clear a stranded exception" {
+  expect refusal_on(5, :restore) is none
+  expect refusal_on(4, :restore) == :nothing_to_restore
+  expect refusal_on(12, :restore) == :no_occurrence
+  expect refusal_on(12, :dismiss, "ann") is none
+  expect refusal_on(12, :dismiss, "bob") == :nothing_to_dismiss
+  expect refusal_on(5, :dismiss, "ann") == :nothing_to_dismiss
+}
