@@ -13,6 +13,13 @@ pub fn Version.count(self, author: Str) -> Size { @counts.get(author) else 0 }
 
 pub fn Version.has(self, id: EditId) -> Bool { id.number < @count(id.author) }
 
+// How many of these edits the other version doesn't have.
+pub fn Version.lead_over(self, other: Version) -> Int {
+  var lead = 0
+  for author, count in @counts { lead += max(count - other.count(author), 0) }
+  lead
+}
+
 // Adds the author's next edit.
 pub fn Version.advance(edit self, author: Str) {
   claim @count(author) == (old self).count(author) + 1

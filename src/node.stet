@@ -1,0 +1,94 @@
+// The rules that each device follows to make, save and exchange edits.
+//
+// Devices pull: one says which edits it has, and the other answers with the rest. Neither remembers
+// anything about the other, so a message that's lost, late or repeated needs no special handling,
+// and asking again makes up for any fault.
+import ./calendar { Calendar, Change, Edit }
+import ./refusals
+import ./version { Origin, Version }
+
+pub type Message = ask(Version) | edits(List<Edit>)
+
+// Only `log` outlasts a crash. An edit is added to it before it's shown or sent to anyone.
+pub type Node {
+  pub readonly name: Text,
+  pub readonly log: List<Edit> = [],
+  pub readonly version: Version = Version(),
+  pub readonly calendar: Calendar = Calendar(),
+}
+  claim every saved in @log { @version.has(saved.origin.id()) }
+
+  // No edit is taken twice, and no two edits have the same id.
+  claim every i in 0..@log.size, j in 0..i { @log[i].origin.id() != @log[j].origin.id() }
+
+pub fn Node.new(name: Str) -> Node { Node { name } }
+
+// Starts a device again from what it had saved.
+pub fn Node.recover(name: Str, log: [Edit]) -> Node {
+  var node = Node(name)
+  for saved in log {
+    if not node.is_ready(saved) { panic("a log is in the order in which its edits were taken") }
+    node.commit(saved)
+  }
+
+  node
+}
+
+// Makes a change for this device's user. It needs no connection.
+pub fn Node.make(edit self, change: Change) {
+  claim if fails { identical(self, old self) }
+
+  if refusals.refusal(@calendar, @name, change) is some(reason) { fail reason }
+  @commit(Edit { origin: Origin { author: @name, seen: @version }, change })
+}
+
+// The message to send to some other device from time to time.
+pub fn Node.ask(self) -> Message { :ask(@version) }
+
+// Returns the answer for the sender, if there is one.
+pub fn Node.receive(edit self, message: Message) -> Message? {
+  // No message removes or alters a saved edit.
+  claim @log.size >= old @log.size and identical(@log[..old @log.size], old @log[..])
+
+  match message {
+    :ask(theirs) => {
+      missing = @missing_from(theirs)
+      if missing.is_empty() { none } else { :edits(missing) }
+    }
+    :edits(offered) => {
+      for update in offered {
+        if @is_ready(update) { @commit(update) }
+      }
+
+      none
+    }
+  }
+}
+
+// Whether this is its author's next edit, and all that they had seen is here.
+fn Node.is_ready(self, update: Edit) -> Bool {
+  origin = update.origin
+  origin.id().number == @version.count(origin.author) and origin.seen.lead_over(@version) == 0
+}
+
+fn Node.commit(edit self, take update: Edit) {
+  proved require update.origin.id().number == @version.count(update.origin.author)
+
+  @calendar.apply(update)
+  @version.advance(update.origin.author)
+  @log.push(update)
+}
+
+// In the log's order, so that each edit comes after those that its author had seen. They're mostly
+// recent, so the search starts at the end.
+fn Node.missing_from(self, theirs: Version) -> List<Edit> {
+  count = @version.lead_over(theirs)
+  var missing = List<Edit>()
+  for saved in reverse @log {
+    if missing.size == count { break }
+    if not theirs.has(saved.origin.id()) { missing.push(saved) }
+  }
+
+  missing.reverse()
+  missing
+}
