@@ -1,0 +1,151 @@
+// Simulated devices on a simulated network. The same seed and the same calls give the same run.
+import random
+import ./calendar { Change, Edit }
+import ./node { Message, Node }
+
+// A fault that always happened would keep `settle` from ending.
+pub type Percent = Int where 0 <= it <= 99
+
+// Devices go on sending while they wait, so memory grows with the delay.
+pub const max_delay = 1_000_000
+pub type Delay = Int where 0 <= it <= max_delay
+
+// Each is drawn afresh for each message.
+pub data Faults {
+  loss: Percent = 0,
+  duplicate: Percent = 0,
+  crash: Percent = 0,  // The receiver crashes partway through the message, and starts again.
+  delay: Delay = 0,    // The most ticks by which a message is late.
+}
+
+pub data Tally { sent: Int = 0, lost: Int = 0, duplicated: Int = 0, crashes: Int = 0 }
+
+pub type Power = up(Node) | down(saved: List<Edit>)
+pub data Device { name: Text, power: Power, is_online: Bool = true }
+
+// Devices are numbered by their places in `Network.devices`.
+data Packet { from: Size, to: Size, message: Message }
+
+pub type Network {
+  pub readonly devices: List<Device>,
+  pub faults: Faults = Faults {},
+  pub readonly now: Int = 0,
+  pub readonly tally: Tally = Tally {},
+  arrivals: Map<Int, List<Packet>> = Map(),  // By the tick at which they're due.
+  rng: random.Rng,
+}
+
+pub table DeviceError | message: Str {
+  is_down             | "the device is down"
+  is_up               | "the device is already running"
+}
+
+// The names have to differ, since they're what tells one device's edits from another's.
+pub fn Network.new(names: [Text], seed: Int) -> Network {
+  require Set.of(names).size == names.size
+
+  devices = names.map(name => Device { name, power: :up(Node(name)) })
+  Network { devices, rng: random.new(seed) }
+}
+
+pub fn Network.node(self, device: Size) -> read Node {
+  :up(running) = @devices[device].power else fail DeviceError.is_down
+  running
+}
+
+pub fn Network.make(edit self, device: Size, change: Change) {
+  if edit @devices[device].power is :up(running) {
+    running.make(change)
+  } else {
+    fail DeviceError.is_down
+  }
+}
+
+pub fn Network.set_online(edit self, device: Size, is_online: Bool) {
+  @devices[device].is_online = is_online
+}
+
+// The device loses all but its log, and stays down until it's restarted.
+pub fn Network.crash(edit self, device: Size) {
+  @devices[device].power = :down(@node(device).log)
+  @tally.crashes += 1
+}
+
+pub fn Network.restart(edit self, device: Size) {
+  edit chosen = @devices[device]
+  :down(saved) = chosen.power else fail DeviceError.is_up
+  chosen.power = :up(Node.recover(chosen.name, saved))
+}
+
+// The messages that are due arrive, and then each connected device asks another for news.
+pub fn Network.tick(edit self) {
+  @now += 1
+  for packet in take @arrivals.swap_remove(@now) else [] { @deliver(packet) }
+
+  count = @devices.size
+  if count < 2 { return }
+  for from in 0..count {
+    message = @devices[from].connected()?.ask() else continue
+    @send(Packet { from, to: (from + @rng.between(1, count - 1)) % count, message })
+  }
+}
+
+// Runs until the devices that are up and online all have the same edits.
+pub fn Network.settle(edit self) {
+  while not @is_settled() { @tick() }
+}
+
+fn Network.is_settled(self) -> Bool {
+  versions = @devices.filter_map(device => device.connected()?.version)
+  versions.all(version => version == versions[0])
+}
+
+fn Device.connected(self) -> read Node? {
+  if @is_online and @power is :up(running) { running } else { none }
+}
+
+fn Network.happens(edit self, chance: Percent) -> Bool { @rng.below(100) < chance }
+
+fn Network.send(edit self, take packet: Packet) {
+  @tally.sent += 1
+  if @happens(@faults.loss) {
+    @tally.lost += 1
+    return
+  }
+
+  if @happens(@faults.duplicate) {
+    @tally.duplicated += 1
+    @schedule(packet)
+  }
+
+  @schedule(packet)
+}
+
+fn Network.schedule(edit self, take packet: Packet) {
+  due = @now + 1 + @rng.between(0, @faults.delay)
+  @arrivals.get_or_insert(due, []).push(packet)
+}
+
+fn Network.deliver(edit self, packet: Packet) {
+  crashes = @happens(@faults.crash)
+  edit device = @devices[packet.to]
+  if device.is_online and edit device.power is :up(receiver) {
+    if crashes {
+      crash_during(edit receiver, packet.message, edit @rng)
+      @tally.crashes += 1
+    } else if receiver.receive(packet.message) is some(message) {
+      @send(Packet { from: packet.to, to: packet.from, message })
+    }
+  } else {
+    @tally.lost += 1
+  }
+}
+
+// The receiver saves some of the message's edits at most, and answers nothing.
+fn crash_during(edit receiver: Node, message: Message, edit rng: random.Rng) {
+  if message is :edits(offered) {
+    _ = receiver.receive(:edits(offered[..rng.between(0, offered.size)]))
+  }
+
+  receiver = Node.recover(receiver.name, receiver.log)
+}

@@ -1,0 +1,86 @@
+import ./calendar { NewSeries }
+import ./helpers { jan }
+import ./pattern { Pattern }
+
+const ann = 0
+const bob = 1
+const cat = 2
+const stormy = Faults { loss: 40, duplicate: 30, crash: 20, delay: 8 }
+
+fn creation(name: Str) -> Change {
+  :create(NewSeries { name, first_day: jan(4), pattern: Pattern { repeat: :daily }, minute: 540 })
+}
+
+// Each device has made one edit, and nothing has been sent.
+fn three_devices(seed: Int = 1, faults: Faults = Faults {}) -> Network {
+  var network = Network(["ann", "bob", "cat"], seed)
+  network.faults = faults
+  for device in [ann, bob, cat] { network.make(device, creation("series-{device}")) }
+  network
+}
+
+fn Network.log_sizes(self) -> List<Int> {
+  @devices.map(device => match device.power {
+    :up(running) => running.log.size
+    :down(saved) => saved.size
+  })
+}
+
+test "every edit reaches every device, despite faults" (seed: Int) {
+  var network = three_devices(seed, stormy)
+  network.settle()
+  expect network.log_sizes() == [3, 3, 3]
+}
+
+test "an offline device neither gives nor gets edits until it's back" {
+  var network = three_devices()
+  network.set_online(cat, false)
+  for _ in 0..50 { network.tick() }
+  expect network.log_sizes() == [2, 2, 1]
+
+  network.set_online(cat, true)
+  network.settle()
+  expect network.log_sizes() == [3, 3, 3]
+}
+
+test "a device that crashed keeps its edits, and catches up once it's restarted" {
+  var network = three_devices()
+  expect network.restart(cat) fails :is_up
+  network.crash(cat)
+  expect network.crash(cat) fails :is_down
+  expect network.make(cat, creation("late")) fails DeviceError.is_down
+  network.settle()
+  expect network.log_sizes() == [2, 2, 1]
+
+  network.restart(cat)
+  network.settle()
+  expect network.log_sizes() == [3, 3, 3]
+}
+
+test "faults happen about as often as they're asked to, and a seed repeats them" {
+  var network = three_devices(7, stormy), again = three_devices(7, stormy)
+  for _ in 0..1000 {
+    network.tick()
+    again.tick()
+  }
+
+  tally = network.tally
+  expect tally == again.tally
+  expect 35 < tally.lost * 100 / tally.sent < 45
+  expect 25 < tally.duplicated * 100 / (tally.sent - tally.lost) < 35
+  expect 15 < tally.crashes * 100 / (tally.sent - tally.lost + tally.duplicated) < 25
+}
+
+test "delays slow an exchange down" {
+  var quick = three_devices(), slow = three_devices(1, Faults { delay: 1000 })
+  quick.settle()
+  slow.settle()
+  expect quick.now < 10 and slow.now > 50
+}
+
+test "a lone device has nobody to ask" {
+  var network = Network(["ann"], 1)
+  network.tick()
+  network.settle()
+  expect network.tally.sent == 0
+}
