@@ -1,0 +1,122 @@
+// A slow, plain account of what a device should show, given the set of edits that it has. It keeps
+// no state and ignores the edits' order. It shares the program's types, but none of its logic.
+import time
+import ./calendar { Change, Entry, NewSeries, SeriesId, StrandedEntry }
+import ./exceptions { Effect, Exception, Slot }
+import ./pattern { Day, Pattern }
+import ./series { Occurrence, Revision, Stranded }
+import ./version { EditId }
+
+// An edit, with all those that were on its device when it was made.
+pub data Fact { id: EditId, seen: Set<EditId>, change: Change }
+
+data Setting { fact: Fact, from: Day, revision: Revision }
+
+// The revision that decides one property of a series on one day, if any does.
+fn decider(
+  facts: [Fact],
+  id: SeriesId,
+  new: NewSeries,
+  day: Day,
+  sets: fn(Revision) -> Bool,
+) -> Setting? {
+  var reaching = List<Setting>()
+  for fact in facts {
+    if fact.change is :revise(target, revision) and target == id and sets(revision) {
+      from = revision.from else new.first_day
+      if from <= day { reaching.push(Setting { fact, from, revision }) }
+    }
+  }
+
+  current = reaching.filter(old => not reaching.any(later => later.fact.seen.has(old.fact.id)))
+  latest = try current.map(setting => setting.from).max()
+  current
+    .filter(setting => setting.from == latest)
+    .sorted_by(setting => setting.fact.id.author[..])[0]
+}
+
+// Walks from the start a day at a time, and counts the days, weeks or months that begin.
+fn falls_on(pattern: Pattern, start: Day, day: Day) -> Bool {
+  var periods = 0
+  for passed in start + 1..day + 1 {
+    begins_period = match pattern.repeat {
+      :daily => true
+      :weekly(_) => time.Date.from_day_number(passed).weekday() == 1
+      :monthly(_) => time.Date.from_day_number(passed).day == 1
+    }
+
+    if begins_period { periods += 1 }
+  }
+
+  date = time.Date.from_day_number(day)
+  is_chosen = match pattern.repeat {
+    :daily => true
+    :weekly(weekdays) => weekdays.any(weekday => Int(weekday) + 1 == date.weekday())
+    :monthly(day_of_month) => date.day == day_of_month
+  }
+
+  day >= start and is_chosen and periods % pattern.interval == 0
+}
+
+fn occurs(facts: [Fact], id: SeriesId, new: NewSeries, day: Day) -> Bool {
+  setting = decider(facts, id, new, day, revision => revision.pattern is not none)
+  falls_on(setting?.revision.pattern else new.pattern, setting?.from else new.first_day, day)
+}
+
+// The exceptions on a day that no later edit undid, in order of author.
+fn standing(facts: [Fact], id: SeriesId, day: Day) -> List<Exception> {
+  var found = List<Exception>()
+  for fact in facts {
+    :occurrence(target, original, action) = fact.change else continue
+    if target != id or original != day { continue }
+    effect: Effect = match action {
+      :cancel => :canceled
+      :move(slot) => :moved(slot)
+      :restore | :dismiss => continue
+    }
+
+    is_undone = facts.any(later => {
+      later.change is :occurrence(its_target, its_day, its_action)
+        and its_target == id
+        and its_day == day
+        and later.seen.has(fact.id)
+        and (its_action is not :dismiss or later.id.author == fact.id.author)
+    })
+
+    if not is_undone { found.push(Exception { id: fact.id, effect }) }
+  }
+
+  found.sorted_by(exception => exception.id.author[..])
+}
+
+pub data View { entries: Set<Entry> = Set(), stranded: Set<StrandedEntry> = Set() }
+
+// Everything whose original date is one of `days`.
+pub fn view(facts: [Fact], days: [Day]) -> View {
+  var shown = View {}
+  for fact in facts {
+    :create(new) = fact.change else continue
+    id = SeriesId { creator: fact.id.author, name: new.name }
+    for original in days {
+      all = standing(facts, id, original)
+      if not occurs(facts, id, new, original) {
+        for exception in all {
+          shown.stranded.add(StrandedEntry {
+            series: id,
+            stranded: Stranded { original, exception },
+          })
+        }
+
+        continue
+      }
+
+      exception = (all.filter(one => one.effect is :canceled) + all).first()
+      setting = decider(facts, id, new, original, revision => revision.minute is not none)
+      usual = Slot { day: original, minute: setting?.revision.minute else new.minute }
+      slot = if exception?.effect is some(:moved(target)) { target } else { usual }
+      shown.entries.add(Entry { series: id, occurrence: Occurrence { original, slot, exception } })
+    }
+  }
+
+  shown
+}

@@ -1,0 +1,113 @@
+// Random users edit on three devices that go offline and crash, on a network with every fault.
+// Whatever a device has received so far, it has to show what the model says.
+import random { Rng }
+import ./calendar { Change, NewSeries }
+import ./exceptions { Action, Slot }
+import ./helpers { jan }
+import ./model { Fact }
+import ./network { Faults, Network }
+import ./node { Node }
+import ./pattern { Day, Pattern, Repeat, Weekday }
+import ./refusals { Refusal }
+import ./series { Revision }
+import ./version { EditId }
+
+// A few weeks around the end of a month, so that edits often meet.
+const days = List.filled_by(20, offset => jan(22 + offset))
+
+type World { network: Network, rng: Rng, accepted: Map<EditId, Fact> = Map() }
+
+fn World.day(edit self) -> Day { days[@rng.below(days.size)] }
+
+fn World.pattern(edit self) -> Pattern {
+  repeat: Repeat = match @rng.below(6) {
+    0 | 1 => :daily
+    2 => :monthly(@rng.between(1, 31))
+    else => :weekly(@rng.sample(Weekday.all, @rng.between(1, 4)))
+  }
+
+  Pattern { repeat, interval: @rng.between(1, 2) }
+}
+
+fn World.change(edit self, running: Node) -> Change {
+  minute = @rng.below(24 * 60)
+  known = running.calendar.series.keys()
+  if known.is_empty() or @rng.below(20) == 0 {
+    name = if @rng.below(2) == 0 { "standup" } else { "lunch" }
+    return :create(NewSeries { name, first_day: days[@rng.below(4)], pattern: @pattern(), minute })
+  }
+
+  id = known[@rng.below(known.size)]
+  from: Day? = if @rng.below(4) == 0 { none } else { @day() }
+  original = days[@rng.between(9, 12)]
+  match @rng.below(12) {
+    0 => :revise(id, Revision { from, minute })
+    1 => :revise(id, Revision { from, pattern: @pattern() })
+    2 => :revise(id, Revision { from, pattern: @pattern(), minute })
+    3 | 4 => :occurrence(id, original, :cancel)
+    5..=7 => :occurrence(id, original, :move(Slot { day: @day(), minute }))
+    8 | 9 => :occurrence(id, original, :restore)
+    else => :occurrence(id, original, :dismiss)
+  }
+}
+
+fn ids(running: Node) -> List<EditId> { running.log.map(saved => saved.origin.id()) }
+
+fn World.make(edit self, device: Size) {
+  before = copy @network.node(device)
+  change = @change(before)
+  @network.make(device, change) catch Refusal(_) { return }
+  id = ids(@network.node(device))[before.log.size]
+  expect id.author == before.name and not @accepted.has(id)
+  @accepted[id] = Fact { id, seen: Set.of(ids(before)), change }
+}
+
+fn World.step(edit self) {
+  device = @rng.below(3)
+  if @network.devices[device].power is :down(_) { return @network.restart(device) }
+  match @rng.below(20) {
+    0 => @network.crash(device)
+    1 | 2 => @network.set_online(device, @rng.below(3) > 0)
+    3..=7 => for _ in 0..4 { @network.tick() }
+    8 => @check(device)
+    else => @make(device)
+  }
+}
+
+fn World.check(edit self, device: Size) {
+  (first, last) = (days[@rng.below(10)], days[@rng.between(10, 19)])
+  running = @network.node(device)
+  expected = model.view(ids(running).map(id => @accepted[id]), days)
+
+  agenda = running.calendar.agenda(first, last)
+  in_range = expected.entries.keys().filter(entry => first <= entry.occurrence.slot.day <= last)
+  expect Set.of(agenda) == Set.of(in_range) and agenda.size == in_range.size
+  expect agenda.map(entry => (entry.occurrence.slot.day, entry.occurrence.slot.minute)).is_sorted()
+
+  stranded = running.calendar.stranded()
+  expect Set.of(stranded) == expected.stranded and stranded.size == expected.stranded.size
+}
+
+test "devices show what the model does, and end up with every edit and the same agenda" (
+  seed: Int,
+) {
+  set_time_limit(120s)
+  var world = World { network: Network(["ann", "bob", "cat"], seed), rng: random.stream(seed, 1) }
+  world.network.faults = Faults { loss: 25, duplicate: 20, crash: 10, delay: 4 }
+  for _ in 0..150 { world.step() }
+
+  for device in 0..3 {
+    if world.network.devices[device].power is :down(_) { world.network.restart(device) }
+    world.network.set_online(device, true)
+  }
+
+  world.network.settle()
+  world.check(0)
+  anns = world.network.node(0).calendar
+  for device in 0..3 {
+    running = world.network.node(device)
+    expect Set.of(ids(running)) == Set.of(world.accepted.keys())
+    expect running.calendar.agenda(jan(1), jan(60)) == anns.agenda(jan(1), jan(60))
+    expect running.calendar.stranded() == anns.stranded()
+  }
+}
