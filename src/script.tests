@@ -1,0 +1,68 @@
+import ./helpers { jan }
+import ./pattern { Pattern }
+
+const standup = SeriesName { name: "standup" }
+const daily = Pattern { repeat: :daily }
+
+fn parsed(line: Str) -> Command { parse("devices ann bob\n{line}").steps[0].command }
+
+fn complaint(text: Str) -> Text {
+  _ = parse(text) catch e { return "{e.line_number}: {e.message}" }
+  "none"
+}
+
+fn complaint_at(line: Str) -> Text { complaint("devices ann bob\n{line}") }
+
+test "blank lines and comments count as lines" {
+  expect parse("# hello\n\ndevices ann bob\r\nsettle # now\n")
+    == Script { devices: ["ann", "bob"], steps: [Step { line_number: 4, command: :settle }] }
+  expect parse("") == Script {}
+}
+
+test "edits" {
+  expect parsed("bob: create standup from 2027-01-04 daily at 09:00") == :on(1, :create(NewSeries {
+    name: "standup",
+    first_day: jan(4),
+    pattern: daily,
+    minute: 540,
+  }))
+
+  expect parsed("ann: change standup at 00:05") == :on(0, :revise(standup, Revision { minute: 5 }))
+  expect parsed("ann: split standup from 2027-01-11 daily")
+    == :on(0, :revise(standup, Revision { from: jan(11), pattern: daily }))
+  expect parsed("ann: move standup 2027-01-11 to 2027-01-12 at 01:00")
+    == :on(0, :occurrence(standup, jan(11), :move(Slot { day: jan(12), minute: 60 })))
+  expect parsed("ann: cancel bob/standup 2027-01-11")
+    == :on(0, :occurrence(SeriesName { creator: "bob", name: "standup" }, jan(11), :cancel))
+}
+
+test "the network and the agenda" {
+  expect parsed("network delay 4 loss 1 crash 3 duplicate 2")
+    == :set_faults(Faults { loss: 1, duplicate: 2, crash: 3, delay: 4 })
+  expect parsed("network") == :set_faults(Faults {})
+  expect parsed("wait 7") == :wait(7)
+  expect parsed("agenda 2027-01-04 2027-01-04") == :agenda(jan(4), jan(4))
+}
+
+test "a mistake is reported with its line" {
+  expect complaint("settle") == `1: expected "devices", but found "settle"`
+  expect complaint("devices") == "1: expected a new device's name at the end of the line"
+  expect complaint("devices ann ann") == `1: expected a new device's name, but found "ann"`
+  expect complaint_at("settle down") == `2: expected nothing more, but found "down"`
+  expect complaint_at("network loss 100")
+    == `2: expected a percentage from 0 to 99, but found "100"`
+  expect complaint_at("wait -1") == `2: expected a number of ticks, but found "-1"`
+  expect complaint_at("agenda 2027-01-05 2027-01-04")
+    == `2: expected a last date that isn't before the first, but found "2027-01-04"`
+  expect complaint_at("cat: crash")
+    == `2: expected network, wait, settle, agenda, or a device's name and a colon, but found "cat:"`
+  expect complaint_at("ann: change standup")
+    == `2: expected daily, weekly, monthly or "at" at the end of the line`
+}
+
+test "a line with any word replaced is parsed or rejected" (position: u8, word: Text) {
+  var line =
+    "ann: split a/b from 2027-01-11 weekly mon,tue every 2 at 09:00".words().map(w => copy w)
+  line[Int(position) % line.size] = word
+  _ = complaint_at(line.join(" "))
+}
