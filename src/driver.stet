@@ -1,0 +1,82 @@
+// Runs a script's commands on a simulated network.
+import ./calendar { Calendar, SeriesId }
+import ./network { DeviceError, Network }
+import ./pattern { Day }
+import ./refusals { Refusal }
+import ./report
+import ./script { Command, DeviceCommand, SeriesName }
+
+// A command that a device wouldn't take, and which changed nothing.
+pub data Refused { message: Text }
+
+// Returns what the command prints.
+pub fn run(edit world: Network, command: Command) -> Text {
+  match command {
+    :agenda(first, last) => return agendas(world, first, last)
+    :settle => {
+      world.settle()
+      return summary(world)
+    }
+    :wait(ticks) => for _ in 0..ticks { world.tick() }
+    :set_faults(faults) => world.faults = faults
+    :on(device, order) => run_on(edit world, device, order) catch e {
+      fail match e {
+        Refused(refused) => refused
+        Refusal(reason) => Refused { message: reason.message }
+        DeviceError(reason) => Refused { message: reason.message }
+      }
+    }
+  }
+
+  ""
+}
+
+fn run_on(edit world: Network, device: Size, command: DeviceCommand) {
+  match command {
+    :create(new) => world.make(device, :create(new))
+    :revise(name, revision) => {
+      id = resolve(world.node(device).calendar, name)
+      world.make(device, :revise(id, revision))
+    }
+    :occurrence(name, original, action) => {
+      id = resolve(world.node(device).calendar, name)
+      world.make(device, :occurrence(id, original, action))
+    }
+    :set_online(is_online) => world.set_online(device, is_online)
+    :crash => world.crash(device)
+    :restart => world.restart(device)
+  }
+}
+
+fn resolve(known: Calendar, series: SeriesName) -> SeriesId {
+  if series.creator is some(creator) { return SeriesId { creator, name: series.name } }
+  match known.named(series.name) {
+    [] => fail Refusal.unknown_series
+    [id] => id
+    several => {
+      choices = several.map(id => "{id.creator}/{id.name}").sorted().join(" or ")
+      fail Refused { message: "several series have that name, so write {choices}" }
+    }
+  }
+}
+
+fn agendas(world: Network, first: Day, last: Day) -> Text {
+  var text = "agenda from {report.day_text(first)} to {report.day_text(last)}\n"
+  for device in world.devices {
+    match device.power {
+      :down(_) => text.add("  {device.name} (down)\n")
+      :up(running) => {
+        text.add(if device.is_online { "  {device.name}\n" } else { "  {device.name} (offline)\n" })
+        for line in report.agenda(running.calendar, first, last) { text.add("    {line}\n") }
+      }
+    }
+  }
+
+  text
+}
+
+fn summary(world: Network) -> Text {
+  tally = world.tally
+  messages = "{tally.sent} sent, {tally.lost} lost, {tally.duplicated} duplicated"
+  "settled at tick {world.now}: {messages}, {tally.crashes.with_noun("crash", "crashes")}\n"
+}

@@ -1,0 +1,131 @@
+// SPEC.md's three promises, and the other things that a user would notice, on a bad network.
+
+const opening = """
+  devices ann bob
+  network loss 40 duplicate 20 crash 10 delay 5
+  ann: create standup from 2027-01-04 weekly mon at 09:00
+  settle
+  """
+
+// The agendas and refusals that these lines print after the opening.
+fn output(lines: Str, seed: Int = 1) -> Text {
+  parsed = script.parse("{opening}\n{lines}")
+  var world = Network(parsed.devices, seed), printed = ""
+  for step in parsed.steps {
+    text = run(edit world, step.command) catch e { "refused: {e.message}\n" }
+    if step.command is not :settle { printed.add(text) }
+  }
+
+  printed
+}
+
+// Both devices show these lines for January, once they've exchanged the edits.
+fn expect_january(edits: [Str], seed: Int, lines: [Str]) {
+  shown = lines.map(line => "    {line}\n").join("")
+  expect output(edits.join("\n") + "\nsettle\nagenda 2027-01-01 2027-01-31", seed)
+    == "agenda from fri 2027-01-01 to sun 2027-01-31\n  ann\n{shown}  bob\n{shown}"
+}
+
+test "two overlapping splits never make an occurrence appear twice" (seed: Int) {
+  edits = [
+    "ann: split standup from 2027-01-11 at 10:00",
+    "bob: split standup from 2027-01-18 weekly mon,tue at 11:00",
+  ]
+  expect_january(edits, seed, [
+    "mon 2027-01-04 09:00 standup",
+    "mon 2027-01-11 10:00 standup",
+    "mon 2027-01-18 11:00 standup",
+    "tue 2027-01-19 11:00 standup",
+    "mon 2027-01-25 11:00 standup",
+    "tue 2027-01-26 11:00 standup",
+  ])
+}
+
+test "a canceled occurrence stays canceled when someone else changes the time" (seed: Int) {
+  between = each("# at the same time", "settle")
+  expect_january(
+    ["ann: cancel standup 2027-01-11", between, "bob: change standup at 10:30"],
+    seed,
+    [
+      "mon 2027-01-04 10:30 standup",
+      "mon 2027-01-11 10:30 standup, canceled by ann",
+      "mon 2027-01-18 10:30 standup",
+      "mon 2027-01-25 10:30 standup",
+    ],
+  )
+}
+
+test "a stranded exception is listed, even outside the range" (seed: Int) {
+  edits = [
+    "ann: move standup 2027-01-04 to 2027-01-05 at 14:00",
+    "ann: move standup 2027-01-18 to 2027-01-20 at 14:00",
+    "ann: cancel standup 2028-01-03",
+    "bob: split standup from 2027-01-11 monthly 15",
+  ]
+
+  expect_january(edits, seed, [
+    "tue 2027-01-05 14:00 standup, moved from mon 2027-01-04 by ann",
+    "fri 2027-01-15 09:00 standup",
+    "stranded: mon 2027-01-18 standup, moved to wed 2027-01-20 14:00 by ann",
+    "stranded: mon 2028-01-03 standup, canceled by ann",
+  ])
+}
+
+test "an author can dismiss a stranded exception" (seed: Int) {
+  edits = [
+    "ann: cancel standup 2027-01-11",
+    "bob: change standup monthly 1",
+    "settle",
+    "ann: dismiss standup 2027-01-11",
+  ]
+
+  expect_january(edits, seed, ["nothing scheduled"])
+}
+
+test "devices differ until they've met" {
+  lines = """
+    bob: offline
+    ann: cancel standup 2027-01-04
+    wait 100
+    agenda 2027-01-04 2027-01-04
+    ann: crash
+    ann: restore standup 2027-01-04
+    agenda 2027-01-05 2027-01-05
+    """
+  expect output(lines) == """
+    agenda from mon 2027-01-04 to mon 2027-01-04
+      ann
+        mon 2027-01-04 09:00 standup, canceled by ann
+      bob (offline)
+        mon 2027-01-04 09:00 standup
+    refused: the device is down
+    agenda from tue 2027-01-05 to tue 2027-01-05
+      ann (down)
+      bob (offline)
+        nothing scheduled
+
+    """
+}
+
+test "series with the same name are told apart by their creators" {
+  lines = """
+    bob: cancel lunch 2027-01-05
+    ann: create lunch from 2027-01-05 daily at 12:00
+    bob: create lunch from 2027-01-05 daily at 12:00
+    settle
+    ann: crash
+    bob: cancel lunch 2027-01-05
+    bob: cancel ann/lunch 2027-01-05
+    agenda 2027-01-05 2027-01-05
+    """
+  expect output(lines) == """
+    refused: this device has no such series
+    refused: several series have that name, so write ann/lunch or bob/lunch
+    agenda from tue 2027-01-05 to tue 2027-01-05
+      ann (down)
+      bob
+        tue 2027-01-05 12:00 ann/lunch, canceled by bob
+        tue 2027-01-05 12:00 bob/lunch
+
+    """
+}
