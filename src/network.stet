@@ -1,7 +1,7 @@
 // Simulated devices on a simulated network. The same seed and the same calls give the same run.
 import random
-import ./calendar { Change, Edit }
-import ./node { Message, Node }
+import ./calendar { Change }
+import ./node { Log, Message, Node }
 
 // A fault that always happened would keep `settle` from ending.
 pub type Percent = Int where 0 <= it <= 99
@@ -20,7 +20,7 @@ pub data Faults {
 
 pub data Tally { sent: Int = 0, lost: Int = 0, duplicated: Int = 0, crashes: Int = 0 }
 
-pub type Power = up(Node) | down(saved: List<Edit>)
+pub type Power = up(Node) | down(saved: Log)
 pub data Device { name: Text, power: Power, is_online: Bool = true }
 
 // Devices are numbered by their places in `Network.devices`.

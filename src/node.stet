@@ -7,12 +7,15 @@ import ./calendar { Calendar, Change, Edit }
 import ./refusals
 import ./version { Origin, Version }
 
-pub type Message = ask(Version) | edits(List<Edit>)
+// Edits never change, so logs and the many messages that may be in flight share them.
+pub type Log = List<Frozen<Edit>>
+
+pub type Message = ask(Version) | edits(Log)
 
 // Only `log` outlasts a crash. An edit is added to it before it's shown or sent to anyone.
 pub type Node {
   pub readonly name: Text,
-  pub readonly log: List<Edit> = [],
+  pub readonly log: Log = [],
   pub readonly version: Version = Version(),
   pub readonly calendar: Calendar = Calendar(),
 }
@@ -24,7 +27,7 @@ pub type Node {
 pub fn Node.new(name: Str) -> Node { Node { name } }
 
 // Starts a device again from what it had saved.
-pub fn Node.recover(name: Str, log: [Edit]) -> Node {
+pub fn Node.recover(name: Str, log: Log) -> Node {
   var node = Node(name)
   for saved in log {
     if not node.is_ready(saved) { panic("a log is in the order in which its edits were taken") }
@@ -39,7 +42,7 @@ pub fn Node.make(edit self, change: Change) {
   claim if fails { identical(self, old self) }
 
   if refusals.refusal(@calendar, @name, change) is some(reason) { fail reason }
-  @commit(Edit { origin: Origin { author: @name, seen: @version }, change })
+  @commit(Frozen.of(Edit { origin: Origin { author: @name, seen: @version }, change }))
 }
 
 // The message to send to some other device from time to time.
@@ -71,7 +74,7 @@ fn Node.is_ready(self, update: Edit) -> Bool {
   origin.id().number == @version.count(origin.author) and origin.seen.lead_over(@version) == 0
 }
 
-fn Node.commit(edit self, take update: Edit) {
+fn Node.commit(edit self, take update: Frozen<Edit>) {
   proved require update.origin.id().number == @version.count(update.origin.author)
 
   @calendar.apply(update)
@@ -81,9 +84,9 @@ fn Node.commit(edit self, take update: Edit) {
 
 // In the log's order, so that each edit comes after those that its author had seen. They're mostly
 // recent, so the search starts at the end.
-fn Node.missing_from(self, theirs: Version) -> List<Edit> {
+fn Node.missing_from(self, theirs: Version) -> Log {
   count = @version.lead_over(theirs)
-  var missing = List<Edit>()
+  var missing: Log = []
   for saved in reverse @log {
     if missing.size == count { break }
     if not theirs.has(saved.origin.id()) { missing.push(saved) }

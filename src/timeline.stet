@@ -8,9 +8,9 @@ import ./version { EditId, Origin }
 // A change that applies from the day `from`, up to but not including `until`.
 data Span<T> { id: EditId, from: Day, until: Day?, value: T }
 
-fn Span.covers(self, day: Day) -> Bool {
-  @from <= day and not (@until is some(until) and until <= day)
-}
+fn Span.ends_by(self, day: Day) -> Bool { @until is some(until) and until <= day }
+
+fn Span.covers(self, day: Day) -> Bool { @from <= day and not @ends_by(day) }
 
 // Spans only overlap if their authors hadn't seen each other's.
 pub type Timeline<T> { initial: T, spans: List<Span<T>> = [] }
@@ -21,7 +21,7 @@ pub fn Timeline.new<T>(take initial: T) -> Timeline<T> { Timeline { initial } }
 // after the calls for all of those.
 pub fn Timeline.change(edit self, origin: Origin, from: Day, take value: T) {
   for edit span in @spans {
-    if origin.seen.has(span.id) { span.until = min(span.until else from, from) }
+    if not span.ends_by(from) and origin.seen.has(span.id) { span.until = from }
   }
 
   @spans.retain(span => span.covers(span.from))
