@@ -1,5 +1,5 @@
 // All of one device's series, the edits that change them, and what an agenda shows.
-import ./exceptions { Action, Minute }
+import ./exceptions { Action, Exception, Minute }
 import ./pattern { Day, Pattern }
 import ./series { Occurrence, Revision, Series, Stranded }
 import ./version { Origin }
@@ -38,14 +38,26 @@ pub fn Calendar.apply(edit self, update: Edit) {
     }
   }
 
+  // An exception stays on its date, unless the edit is to that very occurrence.
+  claim every id: SeriesId, day: Day, exception: Exception {
+    if (old self).holds(id, day, exception) != @holds(id, day, exception) {
+      update.change is :occurrence(target, original, _) and target == id and original == day
+    }
+  }
+
   match update.change {
     :create(new) => {
       id = SeriesId { creator: update.origin.author, name: new.name }
+      if @series.has(id) { panic("a device never uses a name twice") }
       @series[id] = Series(new.first_day, new.pattern, new.minute)
     }
     :revise(id, revision) => @series[id].revise(update.origin, revision)
     :occurrence(id, day, action) => @series[id].edit_occurrence(update.origin, day, action)
   }
+}
+
+pub spec fn Calendar.holds(self, id: SeriesId, day: Day, exception: Exception) -> Bool {
+  @series.get(id) is some(one) and one.exceptions_on(day).has(exception)
 }
 
 pub spec fn Calendar.shows_canceled(self, id: SeriesId, day: Day) -> Bool {

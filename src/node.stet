@@ -28,6 +28,8 @@ pub fn Node.new(name: Str) -> Node { Node { name } }
 
 // Starts a device again from what it had saved.
 pub fn Node.recover(name: Str, log: Log) -> Node {
+  claim identical(result.log, log)
+
   var node = Node(name)
   for saved in log {
     if not node.is_ready(saved) { panic("a log is in the order in which its edits were taken") }
@@ -39,6 +41,13 @@ pub fn Node.recover(name: Str, log: Log) -> Node {
 
 // Makes a change for this device's user. It needs no connection.
 pub fn Node.make(edit self, change: Change) {
+  // A change that's accepted is saved, and one that's refused leaves no trace.
+  claim if succeeds {
+    @log.size == old @log.size + 1
+      and identical(@log[..old @log.size], old @log[..])
+      and @log[old @log.size].change == change
+  }
+
   claim if fails { identical(self, old self) }
 
   if refusals.refusal(@calendar, @name, change) is some(reason) { fail reason }

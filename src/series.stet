@@ -25,6 +25,8 @@ pub data Occurrence { original: Day, slot: Slot, exception: Exception? }
 pub data Stranded { original: Day, exception: Exception }
 
 pub fn Series.new(first_day: Day, pattern: Pattern, minute: Minute) -> Series {
+  claim every day: Day { result.exceptions_on(day).is_empty() }
+
   Series {
     first_day,
     rhythms: Timeline.new(Rhythm { pattern, start: first_day }),
@@ -75,6 +77,8 @@ pub fn Series.edit_occurrence(edit self, origin: Origin, original: Day, action: 
         and (action is not :dismiss or origin.author == exception.id.author))
   }
 
+  claim if exceptions.made(origin, action) is some(new) { @exceptions_on(original).has(new) }
+
   // A cancellation takes effect, and no move undoes one.
   claim if action is :cancel { @is_canceled(original) }
   claim if action is :move(_) and (old self).is_canceled(original) { @is_canceled(original) }
@@ -91,6 +95,19 @@ pub fn Series.occurrence(self, original: Day) -> Occurrence? {
 
   claim if result is some(shown) {
     shown.original == original and (shown.exception?.effect == :canceled) == @is_canceled(original)
+  }
+
+  // It's only shown on another day, or as canceled, by an exception that was made for this one.
+  claim if result is some(shown) {
+    match shown.exception {
+      none => @exceptions_on(original).is_empty()
+      some(cause) => @exceptions_on(original).has(cause)
+        and if cause.effect is :moved(target) {
+          shown.slot == target
+        } else {
+          shown.slot.day == original
+        }
+    }
   }
 
   if not @occurs(original) { return none }
