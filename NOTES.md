@@ -17,3 +17,27 @@
 5. Devices that have the same edits show the same agenda, in whatever order the edits came.
 6. An edit that my device accepted is never lost or applied twice, and reaches every device that
    stays connected, despite losses, delays and crashes.
+
+## Other rules
+- Dates and times are as on a wall clock, with no time zones. An event has no length, and a series
+  has no end.
+- Weeks begin on Monday. An interval counts from the day, week or month in which the pattern was set
+  to start. A monthly pattern skips a month that doesn't have its day.
+- A split may be on any date from the series' first day on, even one with no occurrence.
+- A change to the whole series overrides the splits that its author had seen, but only in what it
+  sets. A new time leaves their patterns alone.
+- A moved occurrence keeps the date and time that it was moved to when the series' time changes. It's
+  listed in the range that it was moved to, and is still named by its original date.
+- A canceled occurrence is listed, marked as canceled, on its original date. It has to be restored
+  before it can be moved or canceled again. Anyone may restore it.
+- A stranded move puts nothing on the agenda. A stranded exception applies again if a later pattern
+  brings its date back.
+- Of concurrent exceptions on one date, the agenda shows only the winner, but all are listed if they're
+  stranded. One that was replaced, by someone who had seen it, is gone and isn't listed.
+- A device refuses to create a series with a name that it already has, and to take a bare name that
+  several series share.
+- A name is one word, with no colon, slash, # or control character.
+- In each tick, each connected device asks one other, at random, for the edits that it lacks. A message
+  that's already on its way can arrive after its sender has gone offline or crashed.
+- A crash that `network crash` causes comes partway through a message, and the device restarts at
+  once. After `ann: crash`, it stays down until `ann: restart`.
