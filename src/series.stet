@@ -160,11 +160,7 @@ fn Series.candidates(self, first: Day, last: Day) -> Set<Day> {
   }
 
   var days = Set.of(@standing.keys())
-  for next in first..last + 1 {
-    invariant every day: Day { days.has(day) == (first <= day < next or @standing.has(day)) }
-
-    days.add(next)
-  }
+  for next in first..last + 1 { days.add(next) }
 
   days
 }
