@@ -86,6 +86,7 @@ src/network.stet is the simulation. It takes saving one edit to be all or nothin
 - That every edit reaches every connected device, and that devices with the same edits show the same
   agenda. Random users edit on a network with every fault, and what each device shows is compared
   with a plain model (src/simulation.tests).
+- That what a device shows is the result of just the edits in its log, before and after a crash.
 - The simulation, the refusals, reading scripts and printing agendas.
 
 That a log is in order when it's replayed, and that an edit's series exists, are checked at run time.

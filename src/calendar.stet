@@ -38,6 +38,11 @@ pub fn Calendar.apply(edit self, update: Edit) {
     }
   }
 
+  // Nor does a move undo a cancellation.
+  claim if update.change is :occurrence(id, day, :move(_)) and (old self).shows_canceled(id, day) {
+    @shows_canceled(id, day)
+  }
+
   // An exception stays on its date, unless the edit is to that very occurrence.
   claim every id: SeriesId, day: Day, exception: Exception {
     if (old self).holds(id, day, exception) != @holds(id, day, exception) {
@@ -76,7 +81,7 @@ pub spec fn Calendar.strands(self, id: SeriesId, item: Stranded) -> Bool {
 
 // The occurrences on the days from `first` to `last`, in order of time.
 pub fn Calendar.agenda(self, first: Day, last: Day) -> List<Entry> {
-  // Each occurrence in the range is listed exactly once, as its series has it.
+  // Each occurrence in the range is listed exactly once, and is marked if it's canceled.
   claim every id: SeriesId, day: Day {
     result.count(entry => entry.series == id and entry.occurrence.original == day)
       == if @falls_in(id, day, first, last) { 1 } else { 0 }

@@ -32,6 +32,8 @@ pub fn replaces(origin: Origin, action: Action, exception: Exception) -> Bool {
 }
 
 pub fn made(origin: Origin, action: Action) -> Exception? {
+  claim if result is some(new) { new.id.author == origin.author }
+
   match action {
     :cancel => Exception { id: origin.id(), effect: :canceled }
     :move(slot) => Exception { id: origin.id(), effect: :moved(slot) }
