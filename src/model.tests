@@ -36,7 +36,7 @@ fn decider(
 }
 
 // Walks from the start a day at a time, and counts the days, weeks or months that begin.
-fn falls_on(pattern: Pattern, start: Day, day: Day) -> Bool {
+pub fn falls_on(pattern: Pattern, start: Day, day: Day) -> Bool {
   var periods = 0
   for passed in start + 1..day + 1 {
     begins_period = match pattern.repeat {

@@ -19,6 +19,10 @@ pub data Pattern { repeat: Repeat, interval: Interval = 1 }
 pub fn Pattern.includes(self, start: Day, day: Day) -> Bool {
   claim if result { day >= start }
 
+  // It gives just the dates that it names, in every `interval`th day, week or month.
+  claim result
+    == (day >= start and @repeat.names(day) and @repeat.periods(start, day) % @interval == 0)
+
   if day < start { return false }
   match @repeat {
     :daily => (day - start) % @interval == 0
@@ -27,6 +31,26 @@ pub fn Pattern.includes(self, start: Day, day: Day) -> Bool {
       date = time.Date.from_day_number(day)
       date.day == day_of_month and (month(day) - month(start)) % @interval == 0
     }
+  }
+}
+
+// These two say what a pattern means by std's calendar, and don't use the arithmetic below.
+spec fn Repeat.names(self, day: Day) -> Bool {
+  date = time.Date.from_day_number(day)
+  match self {
+    :daily => true
+    :weekly(weekdays) => weekdays.any(named => Int(named) + 1 == date.weekday())
+    :monthly(day_of_month) => date.day == day_of_month
+  }
+}
+
+// How many days, weeks or months begin after `start`, up to and including `day`.
+spec fn Repeat.periods(self, start: Day, day: Day) -> Int {
+  (first, last) = (time.Date.from_day_number(start), time.Date.from_day_number(day))
+  match self {
+    :daily => day - start
+    :weekly(_) => ((day - last.weekday()) - (start - first.weekday())) / 7
+    :monthly(_) => (last.year - first.year) * 12 + last.month - first.month
   }
 }
 

@@ -1,4 +1,5 @@
 import ./helpers { date, jan }
+import ./model
 
 fn dates(pattern: Pattern, start: Day, first: Str, last: Str) -> Text {
   var found = List<Text>()
@@ -31,6 +32,21 @@ test "a monthly pattern skips months that are too short" {
 
   yearly = Pattern { repeat: :monthly(29), interval: 12 }
   expect dates(yearly, date("2027-02-01"), "2027-01-01", "2032-12-31") == "2028-02-29 2032-02-29"
+}
+
+test "a monthly pattern keeps counting months after December" {
+  pattern = Pattern { repeat: :monthly(15), interval: 5 }
+  expect dates(pattern, date("2027-03-01"), "2027-01-01", "2029-06-30")
+    == "2027-03-15 2027-08-15 2028-01-15 2028-06-15 2028-11-15 2029-04-15"
+}
+
+test "patterns agree with the model for years on end" {
+  repeat = each(Repeat.daily, Repeat.weekly([:mon, :sun]), Repeat.monthly(1), Repeat.monthly(30))
+  pattern = Pattern { repeat, interval: each(1, 5, 7) }
+  start = date(each("1969-11-30", "2027-12-29"))
+  for day in start - 7..start + 800 {
+    expect pattern.includes(start, day) == model.falls_on(pattern, start, day)
+  }
 }
 
 test "the longest interval meets once" {
