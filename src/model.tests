@@ -120,3 +120,76 @@ pub fn view(facts: [Fact], days: [Day]) -> View {
 
   shown
 }
+
+fn date_text(day: Day) -> Text {
+  date = time.Date.from_day_number(day)
+  names = ["mon", "tue", "wed", "thu", "fri", "sat", "sun"]
+  "{names[date.weekday() - 1]} {date}"
+}
+
+fn slot_text(slot: Slot) -> Text {
+  "{date_text(slot.day)} {(slot.minute / 60).zero_pad(2)}:{(slot.minute % 60).zero_pad(2)}"
+}
+
+fn label(facts: [Fact], id: SeriesId) -> Text {
+  creations = facts.count(fact => fact.change is :create(new) and new.name == id.name)
+  if creations == 1 { id.name } else { "{id.creator}/{id.name}" }
+}
+
+// The lines that a device prints for the range, where `days` has every original date that matters.
+pub fn lines(facts: [Fact], days: [Day], first: Day, last: Day) -> List<Text> {
+  shown = view(facts, days)
+  var scheduled = List<((Day, Int, Text, Text, Day), Text)>()
+  for Entry { series, occurrence } in shown.entries {
+    Occurrence { original, slot, exception } = occurrence
+    if slot.day < first or slot.day > last { continue }
+    note = match exception {
+      none => ""
+      some(Exception { id, effect: :canceled }) => ", canceled by {id.author}"
+      some(Exception { id, .. }) => ", moved from {date_text(original)} by {id.author}"
+    }
+
+    rank = (slot.day, slot.minute, series.name, series.creator, original)
+    scheduled.push((rank, "{slot_text(slot)} {label(facts, series)}{note}"))
+  }
+
+  var left = List<((Day, Text, Text, Text), Text)>()
+  for StrandedEntry { series, stranded } in shown.stranded {
+    Stranded { original, exception } = stranded
+    what = if exception.effect is :moved(slot) { "moved to {slot_text(slot)}" } else { "canceled" }
+    author = exception.id.author
+    line = "stranded: {date_text(original)} {label(facts, series)}, {what} by {author}"
+    left.push(((original, series.name, series.creator, author), line))
+  }
+
+  top = if scheduled.is_empty() { ["nothing scheduled"] } else { scheduled.sorted().map(x => x.1) }
+  top + left.sorted().map(ranked => ranked.1)
+}
+
+// Whether a device that has these edits takes the change from its user.
+pub fn accepts(facts: [Fact], author: Str, change: Change) -> Bool {
+  match change {
+    :create(new) => not facts.any(fact => fact.change is :create(had) and had.name == new.name)
+    :revise(id, revision) =>
+      creation(facts, id) is some(new) and (revision.from else new.first_day) >= new.first_day
+    :occurrence(id, day, action) => {
+      new = creation(facts, id) else return false
+      (meets, all) = (occurs(facts, id, new, day), standing(facts, id, day))
+      match action {
+        :cancel | :move(_) => meets and all.all(one => one.effect is :moved(_))
+        :restore => meets and not all.is_empty()
+        :dismiss => not meets and all.any(one => one.id.author == author)
+      }
+    }
+  }
+}
+
+fn creation(facts: [Fact], id: SeriesId) -> NewSeries? {
+  for fact in facts {
+    if fact.change is :create(new) and new.name == id.name and fact.id.author == id.creator {
+      return new
+    }
+  }
+
+  none
+}

@@ -9,6 +9,7 @@ import ./network { Faults, Network }
 import ./node { Node }
 import ./pattern { Day, Pattern, Repeat, Weekday }
 import ./refusals { Refusal }
+import ./report
 import ./series { Revision }
 import ./version { EditId }
 
@@ -30,7 +31,8 @@ fn World.pattern(edit self) -> Pattern {
 }
 
 fn World.change(edit self, running: Node) -> Change {
-  minute = @rng.below(24 * 60)
+  // Half are at one time, so that the order of an agenda's lines often comes down to a tie.
+  minute = if @rng.below(2) == 0 { 9 * 60 } else { @rng.below(24 * 60) }
   known = running.calendar.series.keys()
   if known.is_empty() or @rng.below(20) == 0 {
     name = if @rng.below(2) == 0 { "standup" } else { "lunch" }
@@ -53,10 +55,18 @@ fn World.change(edit self, running: Node) -> Change {
 
 fn ids(running: Node) -> List<EditId> { running.log.map(saved => saved.origin.id()) }
 
+fn World.facts(self, running: Node) -> List<Fact> { ids(running).map(id => @accepted[id]) }
+
 fn World.make(edit self, device: Size) {
   before = copy @network.node(device)
   change = @change(before)
-  @network.make(device, change) catch Refusal(_) { return }
+  is_fair = model.accepts(@facts(before), before.name, change)
+  @network.make(device, change) catch Refusal(_) {
+    expect not is_fair
+    return
+  }
+
+  expect is_fair
   id = ids(@network.node(device))[before.log.size]
   expect id.author == before.name and not @accepted.has(id)
   @accepted[id] = Fact { id, seen: Set.of(ids(before)), change }
@@ -77,7 +87,7 @@ fn World.step(edit self) {
 fn World.check(edit self, device: Size) {
   (first, last) = (days[@rng.below(10)], days[@rng.between(10, 19)])
   running = @network.node(device)
-  expected = model.view(ids(running).map(id => @accepted[id]), days)
+  expected = model.view(@facts(running), days)
 
   agenda = running.calendar.agenda(first, last)
   in_range = expected.entries.keys().filter(entry => first <= entry.occurrence.slot.day <= last)
@@ -86,6 +96,12 @@ fn World.check(edit self, device: Size) {
 
   stranded = running.calendar.stranded()
   expect Set.of(stranded) == expected.stranded and stranded.size == expected.stranded.size
+
+  // The very lines that it prints, for that range and for one day, which often has nothing on it.
+  for end in [last, first] {
+    expect report.agenda(running.calendar, first, end)
+      == model.lines(@facts(running), days, first, end)
+  }
 }
 
 test "devices show what the model does, and end up with every edit and the same agenda" (
