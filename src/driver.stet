@@ -1,6 +1,6 @@
 // Runs a script's commands on a simulated network.
 import ./calendar { Calendar, SeriesId }
-import ./network { DeviceError, Network }
+import ./network { Device, DeviceError, Network }
 import ./pattern { Day }
 import ./refusals { Refusal }
 import ./report
@@ -11,6 +11,10 @@ pub data Refused { message: Text }
 
 // Returns what the command prints.
 pub fn run(edit world: Network, command: Command) -> Text {
+  claim if command is :agenda(first, last) {
+    succeeds and result == agendas(old world, first, last) and identical(world, old world)
+  }
+
   match command {
     :agenda(first, last) => return agendas(world, first, last)
     :settle => {
@@ -61,17 +65,31 @@ fn resolve(known: Calendar, series: SeriesName) -> SeriesId {
 }
 
 fn agendas(world: Network, first: Day, last: Day) -> Text {
-  var text = "agenda from {report.day_text(first)} to {report.day_text(last)}\n"
-  for device in world.devices {
-    match device.power {
-      :down(_) => text.add("  {device.name} (down)\n")
-      :up(running) => {
-        text.add(if device.is_online { "  {device.name}\n" } else { "  {device.name} (offline)\n" })
-        for line in report.agenda(running.calendar, first, last) { text.add("    {line}\n") }
-      }
-    }
+  // After a heading, each device has its section, and there's nothing else.
+  claim result
+    == heading(first, last) + world.devices.flat_map(device => section(device, first, last).bytes)
+
+  var text = heading(first, last)
+  for device in world.devices { text.add(section(device, first, last)) }
+  text
+}
+
+fn heading(first: Day, last: Day) -> Text {
+  "agenda from {report.day_text(first)} to {report.day_text(last)}\n"
+}
+
+fn section(device: Device, first: Day, last: Day) -> Text {
+  // A device that's running has every line of its own report under its name.
+  claim if device.power is :up(running) {
+    result
+      == "  {device.name}"
+        + (if device.is_online { "\n" } else { " (offline)\n" })
+        + report.agenda(running.calendar, first, last).flat_map(line => "    {line}\n".bytes)
   }
 
+  :up(running) = device.power else return "  {device.name} (down)\n"
+  var text = if device.is_online { "  {device.name}\n" } else { "  {device.name} (offline)\n" }
+  for line in report.agenda(running.calendar, first, last) { text.add("    {line}\n") }
   text
 }
 

@@ -26,6 +26,11 @@ fn complain(exit_code: u8, message: Str) -> u8 {
 
 // A command that's refused changes nothing, so the rest of the script still runs.
 fn play(parsed: Script, seed: Int) -> u8 {
+  // Unless output is lost, all that a command has to show is written.
+  claim if succeeds {
+    after driver.run(_, _) returned shown { shown.is_empty() or io.write_stdout(shown) returned _ }
+  }
+
   var world = Network(parsed.devices, seed), exit_code: u8 = 0
   for step in parsed.steps {
     text = driver.run(edit world, step.command) catch refused {

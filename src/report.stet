@@ -1,12 +1,32 @@
 // An agenda as text.
 import time
-import ./calendar { Calendar, SeriesId }
+import ./calendar { Calendar, SeriesId, StrandedEntry }
 import ./exceptions { Slot }
 import ./pattern { Day }
 import ./series { Occurrence, Stranded }
 
 // A line for each occurrence in the range, and then one for each stranded exception.
 pub fn agenda(known: Calendar, first: Day, last: Day) -> List<Text> {
+  // Every stranded exception has its line, whatever the range is and whatever is in it.
+  claim every entry: StrandedEntry {
+    if known.strands(entry.series, entry.stranded) {
+      result.has(stranded_line(label_of(known, entry.series), entry.stranded))
+    }
+  }
+
+  // The occurrences come first, one to a line, and there's nothing else.
+  spec scheduled = known.agenda(first, last)
+  spec stranded = known.stranded()
+  claim result.size == max(scheduled.size, 1) + stranded.size
+  claim every at, entry in scheduled {
+    result[at] == occurrence_line(label_of(known, entry.series), entry.occurrence)
+  }
+
+  claim every at, entry in stranded {
+    result[max(scheduled.size, 1) + at]
+      == stranded_line(label_of(known, entry.series), entry.stranded)
+  }
+
   labels = labels_in(known)
   var lines = known.agenda(first, last)
     .map(entry => { occurrence_line(labels[entry.series], entry.occurrence) })
@@ -15,16 +35,38 @@ pub fn agenda(known: Calendar, first: Day, last: Day) -> List<Text> {
   lines + known.stranded().map(entry => stranded_line(labels[entry.series], entry.stranded))
 }
 
-// What a script on this device would call each series.
+// What a script on this device would call the series. It's the slow way to say it, for claims.
+fn label_of(known: Calendar, id: SeriesId) -> Text {
+  if known.named(id.name).size > 1 { "{id.creator}/{id.name}" } else { id.name }
+}
+
 fn labels_in(known: Calendar) -> Map<SeriesId, Text> {
+  claim every id, _ in known.series { result.get(id) == label_of(known, id) }
+
+  ids = known.series.keys()
   var uses = Map<Text, Int>()
-  for id, _ in known.series { uses.increment(id.name) }
-  Map.of(known.series.keys(), id => {
-    (id, if uses[id.name] > 1 { "{id.creator}/{id.name}" } else { id.name })
-  })
+  for at, id in ids {
+    invariant every name: Text {
+      (uses.get(name) else 0) == ids[..at].count(done => done.name == name)
+    }
+
+    uses.increment(id.name)
+  }
+
+  prove every name: Text { (uses.get(name) else 0) == ids.count(id => id.name == name) }
+  prove every name: Text { known.named(name).size == ids.count(id => id.name == name) }
+  prove every id in ids {
+    uses.has(id.name) and uses[id.name] == known.named(id.name).size
+  }
+
+  Map.of(ids, id => (id, if uses[id.name] > 1 { "{id.creator}/{id.name}" } else { id.name }))
 }
 
 fn occurrence_line(label: Str, shown: Occurrence) -> Text {
+  claim if shown.exception is some(cause) and cause.effect is :canceled {
+    result.ends_with(", canceled by {cause.id.author}")
+  }
+
   line = "{slot_text(shown.slot)} {label}"
   exception = shown.exception else return line
   match exception.effect {
@@ -34,6 +76,9 @@ fn occurrence_line(label: Str, shown: Occurrence) -> Text {
 }
 
 fn stranded_line(label: Str, item: Stranded) -> Text {
+  claim result.starts_with("stranded: {day_text(item.original)} {label}, ")
+  claim result.ends_with(" by {item.exception.id.author}")
+
   effect = match item.exception.effect {
     :canceled => "canceled"
     :moved(slot) => "moved to {slot_text(slot)}"
