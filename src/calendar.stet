@@ -79,6 +79,18 @@ pub spec fn Calendar.strands(self, id: SeriesId, item: Stranded) -> Bool {
     and not one.occurs(item.original)
 }
 
+pub spec fn Calendar.shows(self, entry: Entry) -> Bool {
+  @series.get(entry.series) is some(one)
+    and one.occurrence(entry.occurrence.original) == entry.occurrence
+}
+
+// An agenda's order. It's by time, then by series, and then by original date.
+pub spec fn Entry.is_before(self, other: Entry) -> Bool {
+  (a, b) = (@occurrence, other.occurrence)
+  (a.slot.day, a.slot.minute, @series.name, @series.creator, a.original)
+    < (b.slot.day, b.slot.minute, other.series.name, other.series.creator, b.original)
+}
+
 // The occurrences on the days from `first` to `last`, in order of time.
 pub fn Calendar.agenda(self, first: Day, last: Day) -> List<Entry> {
   // Each occurrence in the range is listed exactly once, and is marked if it's canceled.
@@ -92,6 +104,10 @@ pub fn Calendar.agenda(self, first: Day, last: Day) -> List<Entry> {
       == @shows_canceled(entry.series, entry.occurrence.original)
   }
 
+  // Each is as its series has it, and no two tie, so the order doesn't depend on that of the edits.
+  claim every entry in result { @shows(entry) }
+  claim every j in 0..result.size, i in 0..j { result[i].is_before(result[j]) }
+
   var entries = List<Entry>()
   for key, one in @series {
     invariant every id: SeriesId, day: Day {
@@ -103,6 +119,8 @@ pub fn Calendar.agenda(self, first: Day, last: Day) -> List<Entry> {
       (entry.occurrence.exception?.effect == :canceled)
         == @shows_canceled(entry.series, entry.occurrence.original)
     }
+
+    invariant every entry in entries { @shows(entry) }
 
     entries.append(entries_of(key, one.agenda(first, last)))
   }

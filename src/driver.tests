@@ -107,6 +107,31 @@ test "devices differ until they've met" {
     """
 }
 
+test "a device that restarts shows its own edits and those that it had received" {
+  lines = """
+    ann: cancel standup 2027-01-04
+    settle
+    bob: offline
+    bob: cancel standup 2027-01-11
+    bob: crash
+    bob: restart
+    bob: restart
+    wait 100
+    agenda 2027-01-04 2027-01-11
+    """
+  expect output(lines) == """
+    refused: the device is already running
+    agenda from mon 2027-01-04 to mon 2027-01-11
+      ann
+        mon 2027-01-04 09:00 standup, canceled by ann
+        mon 2027-01-11 09:00 standup
+      bob (offline)
+        mon 2027-01-04 09:00 standup, canceled by ann
+        mon 2027-01-11 09:00 standup, canceled by bob
+
+    """
+}
+
 test "series with the same name are told apart by their creators" {
   lines = """
     bob: cancel lunch 2027-01-05

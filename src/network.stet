@@ -1,6 +1,6 @@
 // Simulated devices on a simulated network. The same seed and the same calls give the same run.
 import random
-import ./calendar { Change }
+import ./calendar { Change, Edit }
 import ./node { Log, Message, Node }
 
 // A fault that always happened would keep `settle` from ending.
@@ -23,6 +23,13 @@ pub data Tally { sent: Int = 0, lost: Int = 0, duplicated: Int = 0, crashes: Int
 pub type Power = up(Node) | down(saved: Log)
 pub data Device { name: Text, power: Power, is_online: Bool = true }
 
+spec fn Device.saved(self) -> [Frozen<Edit>] {
+  match @power {
+    :up(running) => running.log
+    :down(saved) => saved
+  }
+}
+
 // Devices are numbered by their places in `Network.devices`.
 data Packet { from: Size, to: Size, message: Message }
 
@@ -34,6 +41,21 @@ pub type Network {
   arrivals: Map<Int, List<Packet>> = Map(),  // By the tick at which they're due.
   rng: random.Rng,
 }
+  claim every device in @devices {
+    if device.power is :up(running) { running.name == device.name }
+  }
+
+  // No fault or command loses a saved edit, or gives one device another's name.
+  claim every method {
+    @devices.size == old @devices.size and every at, was in old @devices {
+      @devices[at].name == was.name and was.saved().is_prefix_of(@devices[at].saved())
+    }
+  }
+
+  // A device only goes offline or online when it's told to.
+  claim every method except [set_online] {
+    every at, was in old @devices { @devices.get(at)?.is_online == was.is_online }
+  }
 
 pub table DeviceError | message: Str {
   is_down             | "the device is down"
@@ -62,6 +84,10 @@ pub fn Network.make(edit self, device: Size, change: Change) {
 }
 
 pub fn Network.set_online(edit self, device: Size, is_online: Bool) {
+  claim every at, now in @devices {
+    now.is_online == if at == device { is_online } else { old @devices[at].is_online }
+  }
+
   @devices[device].is_online = is_online
 }
 

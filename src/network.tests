@@ -57,6 +57,15 @@ test "a device that crashed keeps its edits, and catches up once it's restarted"
   expect network.log_sizes() == [3, 3, 3]
 }
 
+test "a device that was offline is still offline after a restart" {
+  var network = three_devices()
+  network.set_online(cat, false)
+  network.crash(cat)
+  network.restart(cat)
+  for _ in 0..50 { network.tick() }
+  expect not network.devices[cat].is_online and network.log_sizes() == [2, 2, 1]
+}
+
 test "faults happen about as often as they're asked to, and a seed repeats them" {
   var network = three_devices(7, stormy), again = three_devices(7, stormy)
   for _ in 0..1000 {
