@@ -1,5 +1,6 @@
 // All of one device's series, the edits that change them, and what an agenda shows.
 import ./exceptions { Action, Exception, Minute }
+import ./history
 import ./pattern { Day, Pattern }
 import ./series { Occurrence, Revision, Series, Stranded }
 import ./version { Origin }
@@ -31,6 +32,22 @@ pub fn Calendar.named(self, name: Str) -> List<SeriesId> {
 // Call this once for each edit, after all those that its author had seen. Any such order gives the
 // same agenda.
 pub fn Calendar.apply(edit self, update: Edit) {
+  // A cancellation takes effect, whatever has been done to the series' time or to the occurrence.
+  claim if update.change is :occurrence(id, day, :cancel) and (old self).occurs(id, day) {
+    @shows_canceled(id, day)
+  }
+
+  // Each edit to an occurrence adds the exception that it makes, and drops those that it undoes.
+  claim every id: SeriesId, day: Day, exception: Exception {
+    @copies(id, day, exception)
+      == (if history.makes(update, id, day, exception) { 1 } else { 0 })
+        + if history.undoes(update, id, day, exception) {
+          0
+        } else {
+          (old self).copies(id, day, exception)
+        }
+  }
+
   // An occurrence that's canceled stays canceled when a series' time changes.
   claim if update.change is :revise(_, revision) and revision.pattern is none {
     every id: SeriesId, day: Day {
@@ -63,6 +80,15 @@ pub fn Calendar.apply(edit self, update: Edit) {
 
 pub spec fn Calendar.holds(self, id: SeriesId, day: Day, exception: Exception) -> Bool {
   @series.get(id) is some(one) and one.exceptions_on(day).has(exception)
+}
+
+// How many times it holds that exception.
+pub spec fn Calendar.copies(self, id: SeriesId, day: Day, exception: Exception) -> Int {
+  if @series.get(id) is some(one) { one.exceptions_on(day).count_of(exception) } else { 0 }
+}
+
+pub spec fn Calendar.occurs(self, id: SeriesId, day: Day) -> Bool {
+  @series.get(id) is some(one) and one.occurs(day)
 }
 
 pub spec fn Calendar.shows_canceled(self, id: SeriesId, day: Day) -> Bool {

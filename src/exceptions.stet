@@ -50,6 +50,12 @@ pub fn apply(edit standing: List<Exception>, origin: Origin, action: Action) {
         or ((old standing).has(exception) and not replaces(origin, action, exception)))
   }
 
+  claim every exception: Exception {
+    standing.count_of(exception)
+      == (if made(origin, action) == exception { 1 } else { 0 })
+        + if replaces(origin, action, exception) { 0 } else { (old standing).count_of(exception) }
+  }
+
   standing.retain(exception => not replaces(origin, action, exception))
   if made(origin, action) is some(exception) { standing.push(exception) }
 }

@@ -78,6 +78,15 @@ pub fn Series.edit_occurrence(edit self, origin: Origin, original: Day, action: 
   }
 
   claim if exceptions.made(origin, action) is some(new) { @exceptions_on(original).has(new) }
+  claim every exception: Exception {
+    @exceptions_on(original).count_of(exception)
+      == (if exceptions.made(origin, action) == exception { 1 } else { 0 })
+        + if exceptions.replaces(origin, action, exception) {
+          0
+        } else {
+          (old self).exceptions_on(original).count_of(exception)
+        }
+  }
 
   // A cancellation takes effect, and no move undoes one.
   claim if action is :cancel { @is_canceled(original) }
