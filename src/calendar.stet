@@ -2,7 +2,8 @@
 import ./exceptions { Action, Exception, Minute }
 import ./history
 import ./pattern { Day, Pattern }
-import ./series { Occurrence, Revision, Series, Stranded }
+import ./series { Occurrence, Revision, Series, Stranded, Value }
+import ./timeline { Setting }
 import ./version { Origin }
 
 // Disconnected devices may choose the same name, and then they've made two series.
@@ -48,6 +49,26 @@ pub fn Calendar.apply(edit self, update: Edit) {
         }
   }
 
+  // Each revision takes effect from its day on, in place of just what its author had seen.
+  claim every id: SeriesId, setting: Setting<Value>, day: Day {
+    @offers(id, setting, day)
+      == (@series.get(id) is some(one)
+        and ((history.sets(update, id, one.first_day, setting) and setting.from <= day)
+          or ((old self).offers(id, setting, day)
+            and not history.overrides(update, id, one.first_day, setting, day))))
+  }
+
+  // A series comes from the edit that creates it, and no edit removes it or changes how it began.
+  claim every id: SeriesId {
+    @series.has(id) == ((old @series).has(id) or id == history.series_of(update))
+  }
+
+  claim (old @series).has(history.series_of(update)) == (update.change is not :create(_))
+  claim if update.change is :create(new) { @began_with(history.series_of(update), new) }
+  claim every id: SeriesId, new: NewSeries {
+    if (old self).began_with(id, new) { @began_with(id, new) }
+  }
+
   // An occurrence that's canceled stays canceled when a series' time changes.
   claim if update.change is :revise(_, revision) and revision.pattern is none {
     every id: SeriesId, day: Day {
@@ -85,6 +106,14 @@ pub spec fn Calendar.holds(self, id: SeriesId, day: Day, exception: Exception) -
 // How many times it holds that exception.
 pub spec fn Calendar.copies(self, id: SeriesId, day: Day, exception: Exception) -> Int {
   if @series.get(id) is some(one) { one.exceptions_on(day).count_of(exception) } else { 0 }
+}
+
+pub spec fn Calendar.began_with(self, id: SeriesId, new: NewSeries) -> Bool {
+  @series.get(id) is some(one) and one.began_with(new.first_day, new.pattern, new.minute)
+}
+
+pub spec fn Calendar.offers(self, id: SeriesId, setting: Setting<Value>, day: Day) -> Bool {
+  @series.get(id) is some(one) and one.offers(setting, day)
 }
 
 pub spec fn Calendar.occurs(self, id: SeriesId, day: Day) -> Bool {

@@ -68,5 +68,13 @@ pub fn winner(standing: [Exception]) -> Exception? {
       and (chosen.effect is :canceled) == standing.any(exception => exception.effect is :canceled)
   }
 
+  claim if result is some(chosen) {
+    every other in standing {
+      if (other.effect is :canceled) == (chosen.effect is :canceled) {
+        chosen.id.author <= other.id.author
+      }
+    }
+  }
+
   standing.min_by(exception => (exception.effect is not :canceled, exception.id.author[..]))
 }

@@ -2,6 +2,8 @@
 import ./calendar { Edit, SeriesId }
 import ./exceptions { Exception }
 import ./pattern { Day }
+import ./series { Value }
+import ./timeline { Setting }
 
 // Whether it's the edit that canceled or moved that occurrence in that way.
 pub spec fn makes(update: Edit, id: SeriesId, day: Day, exception: Exception) -> Bool {
@@ -25,5 +27,42 @@ pub spec fn undoes(update: Edit, id: SeriesId, day: Day, exception: Exception) -
       :cancel | :move(_) => exception.effect is :moved(_)
       :restore => true
       :dismiss => update.origin.author == exception.id.author
+    }
+}
+
+pub spec fn series_of(update: Edit) -> SeriesId {
+  match update.change {
+    :create(new) => SeriesId { creator: update.origin.author, name: new.name }
+    :revise(id, _) | :occurrence(id, _, _) => id
+  }
+}
+
+// Whether it's the edit that made that setting, in a series that starts on `first_day`.
+pub spec fn sets(update: Edit, id: SeriesId, first_day: Day, setting: Setting<Value>) -> Bool {
+  update.change is :revise(target, revision)
+    and target == id
+    and setting.id == update.origin.id()
+    and setting.from == (revision.from else first_day)
+    and match setting.value {
+      :rhythm(rhythm) => revision.pattern == rhythm.pattern and rhythm.start == setting.from
+      :minute(minute) => revision.minute == minute
+    }
+}
+
+// Whether the edit replaces that setting on that day.
+pub spec fn overrides(
+  update: Edit,
+  id: SeriesId,
+  first_day: Day,
+  setting: Setting<Value>,
+  day: Day,
+) -> Bool {
+  update.change is :revise(target, revision)
+    and target == id
+    and update.origin.seen.has(setting.id)
+    and (revision.from else first_day) <= day
+    and match setting.value {
+      :rhythm(_) => revision.pattern is not none
+      :minute(_) => revision.minute is not none
     }
 }

@@ -1,11 +1,14 @@
 // One repeating event: its schedule, and its exceptions, each kept under its original date.
 import ./exceptions { Action, Exception, Minute, Slot }
 import ./pattern { Day, Pattern }
-import ./timeline { Timeline }
+import ./timeline { Setting, Timeline }
 import ./version { Origin }
 
 // A pattern, and the day from which it counts.
-data Rhythm { pattern: Pattern, start: Day }
+pub data Rhythm { pattern: Pattern, start: Day }
+
+// What's on either of a series' timelines, so that one claim can cover both.
+pub type Value = rhythm(Rhythm) | minute(Minute)
 
 pub type Series {
   pub readonly first_day: Day,
@@ -24,7 +27,22 @@ pub data Occurrence { original: Day, slot: Slot, exception: Exception? }
 // An exception whose original date no longer has an occurrence.
 pub data Stranded { original: Day, exception: Exception }
 
+pub spec fn Series.began_with(self, first_day: Day, pattern: Pattern, minute: Minute) -> Bool {
+  @first_day == first_day
+    and @rhythms.initial == Rhythm { pattern, start: first_day }
+    and @minutes.initial == minute
+}
+
+pub spec fn Series.offers(self, setting: Setting<Value>, day: Day) -> Bool {
+  match setting.value {
+    :rhythm(value) => @rhythms.offers(Setting { id: setting.id, from: setting.from, value }, day)
+    :minute(value) => @minutes.offers(Setting { id: setting.id, from: setting.from, value }, day)
+  }
+}
+
 pub fn Series.new(first_day: Day, pattern: Pattern, minute: Minute) -> Series {
+  claim result.began_with(first_day, pattern, minute)
+  claim every setting: Setting<Value>, day: Day { not result.offers(setting, day) }
   claim every day: Day { result.exceptions_on(day).is_empty() }
 
   Series {
@@ -36,6 +54,8 @@ pub fn Series.new(first_day: Day, pattern: Pattern, minute: Minute) -> Series {
 
 // Whether the series has an occurrence with this original date, even a canceled or a moved one.
 pub fn Series.occurs(self, day: Day) -> Bool {
+  claim result == @rhythms.at(day).pattern.includes(@rhythms.at(day).start, day)
+
   rhythm = @rhythms.at(day)
   rhythm.pattern.includes(rhythm.start, day)
 }
@@ -117,6 +137,15 @@ pub fn Series.occurrence(self, original: Day) -> Occurrence? {
           shown.slot.day == original
         }
     }
+  }
+
+  // Unless it was moved, it's at the time that the series has on that day.
+  claim if result is some(shown) and shown.exception?.effect is not some(:moved(_)) {
+    shown.slot.minute == @minutes.at(original)
+  }
+
+  claim if result is some(shown) {
+    shown.exception == exceptions.winner(@exceptions_on(original))
   }
 
   if not @occurs(original) { return none }

@@ -13,13 +13,50 @@ fn Span.ends_by(self, day: Day) -> Bool { @until is some(until) and until <= day
 fn Span.covers(self, day: Day) -> Bool { @from <= day and not @ends_by(day) }
 
 // Spans only overlap if their authors hadn't seen each other's.
-pub type Timeline<T> { initial: T, spans: List<Span<T>> = [] }
+pub type Timeline<T> { pub readonly initial: T, spans: List<Span<T>> = [] }
 
-pub fn Timeline.new<T>(take initial: T) -> Timeline<T> { Timeline { initial } }
+// What one edit set, and from when. It's how claims speak of a span.
+pub data Setting<T> { id: EditId, from: Day, value: T }
+
+spec fn Span.setting(self) -> Setting<T> { Setting { id: @id, from: @from, value: @value } }
+
+// Whether that setting has begun by that day, and hasn't been replaced.
+pub spec fn Timeline.offers(self, setting: Setting<T>, day: Day) -> Bool {
+  any span in @spans { identical(span.setting(), setting) and span.covers(day) }
+}
+
+pub spec fn Setting.beats(self, other: Setting<T>) -> Bool {
+  @from > other.from or (@from == other.from and @id.author < other.id.author)
+}
+
+// Whether that's the value of a setting that no other beats on that day, or the initial value if
+// there's no setting.
+pub spec fn Timeline.allows(self, value: T, day: Day) -> Bool {
+  if every setting: Setting<T> { not @offers(setting, day) } { return identical(value, @initial) }
+  any best: Setting<T> {
+    @offers(best, day)
+      and identical(value, best.value)
+      and every other: Setting<T> { not (@offers(other, day) and other.beats(best)) }
+  }
+}
+
+pub fn Timeline.new<T>(take initial: T) -> Timeline<T> {
+  claim identical(result.initial, initial)
+  claim every setting: Setting<T>, day: Day { not result.offers(setting, day) }
+
+  Timeline { initial }
+}
 
 // From that day on, this replaces the changes that its author had seen, and no others. Call it
 // after the calls for all of those.
 pub fn Timeline.change(edit self, origin: Origin, from: Day, take value: T) {
+  claim identical(@initial, old @initial)
+  claim every setting: Setting<T>, day: Day {
+    @offers(setting, day)
+      == ((from <= day and identical(setting, Setting { id: origin.id(), from, value }))
+        or ((old self).offers(setting, day) and not (from <= day and origin.seen.has(setting.id))))
+  }
+
   for edit span in @spans {
     if not span.ends_by(from) and origin.seen.has(span.id) { span.until = from }
   }
@@ -31,7 +68,19 @@ pub fn Timeline.change(edit self, origin: Origin, from: Day, take value: T) {
 // Where concurrent changes overlap, the one that starts later wins, so that each keeps some days.
 // If they start together, the author whose name sorts first wins.
 pub fn Timeline.at<T: Copy>(self, day: Day) -> T {
+  claim @allows(result, day)
+
   covering = @spans.filter(span => span.covers(day))
+  prove every span in covering { @offers(span.setting(), day) }
+  prove every setting: Setting<T> {
+    if @offers(setting, day) {
+      any span in covering { identical(span.setting(), setting) }
+    }
+  }
+
   winner = covering.min_by(span => (-span.from, span.id.author[..])) else return @initial
+  prove every span in covering { not span.setting().beats(winner.setting()) }
+  prove @offers(winner.setting(), day)
+  prove every other: Setting<T> { not (@offers(other, day) and other.beats(winner.setting())) }
   winner.value
 }
