@@ -69,6 +69,8 @@ pub fn Calendar.apply(edit self, update: Edit) {
     if (old self).began_with(id, new) { @began_with(id, new) }
   }
 
+  claim every id, one in old @series { @series.get(id)?.first_day == one.first_day }
+
   // An occurrence that's canceled stays canceled when a series' time changes.
   claim if update.change is :revise(_, revision) and revision.pattern is none {
     every id: SeriesId, day: Day {

@@ -1,5 +1,5 @@
 // What edits mean, for claims. Nothing here runs, or calls the code that merges them.
-import ./calendar { Edit, SeriesId }
+import ./calendar { Calendar, Edit, SeriesId }
 import ./exceptions { Exception }
 import ./pattern { Day }
 import ./series { Value }
@@ -65,4 +65,48 @@ pub spec fn overrides(
       :rhythm(_) => revision.pattern is not none
       :minute(_) => revision.minute is not none
     }
+}
+
+// An exception stands if some edit made it, and none undid it.
+pub spec fn stands(log: [Frozen<Edit>], id: SeriesId, day: Day, exception: Exception) -> Bool {
+  (any saved in log { makes(saved, id, day, exception) })
+    and every saved in log { not undoes(saved, id, day, exception) }
+}
+
+// A setting applies from its day on, wherever no edit overrode it.
+pub spec fn applies(
+  log: [Frozen<Edit>],
+  id: SeriesId,
+  first_day: Day,
+  setting: Setting<Value>,
+  day: Day,
+) -> Bool {
+  setting.from <= day
+    and (any saved in log { sets(saved, id, first_day, setting) })
+    and every saved in log { not overrides(saved, id, first_day, setting, day) }
+}
+
+// Together, these three say that a calendar is the result of just the edits in a log. The order of
+// the log doesn't come into it.
+pub spec fn explains_series(log: [Frozen<Edit>], known: Calendar) -> Bool {
+  (every saved in log { known.series.has(series_of(saved)) })
+    and (every saved in log {
+      if saved.change is :create(new) { known.began_with(series_of(saved), new) }
+    })
+    and every id, _ in known.series {
+      any saved in log { saved.change is :create(_) and series_of(saved) == id }
+    }
+}
+
+pub spec fn explains_settings(log: [Frozen<Edit>], known: Calendar) -> Bool {
+  every id: SeriesId, setting: Setting<Value>, day: Day {
+    known.offers(id, setting, day)
+      == (known.series.get(id) is some(one) and applies(log, id, one.first_day, setting, day))
+  }
+}
+
+pub spec fn explains_exceptions(log: [Frozen<Edit>], known: Calendar) -> Bool {
+  every id: SeriesId, day: Day, exception: Exception {
+    known.copies(id, day, exception) == if stands(log, id, day, exception) { 1 } else { 0 }
+  }
 }

@@ -4,6 +4,7 @@
 // anything about the other, so a message that's lost, late or repeated needs no special handling,
 // and asking again makes up for any fault.
 import ./calendar { Calendar, Change, Edit }
+import ./history
 import ./refusals
 import ./version { Origin, Version }
 
@@ -23,6 +24,14 @@ pub type Node {
 
   // No edit is taken twice, and no two edits have the same id.
   claim every i in 0..@log.size, j in 0..i { @log[i].origin.id() != @log[j].origin.id() }
+
+  // It has all that the author of any of its edits had seen.
+  claim every saved in @log { @version.has_all(saved.origin.seen) }
+
+  // What it shows is the result of just the edits in its log.
+  claim history.explains_series(@log, @calendar)
+  claim history.explains_settings(@log, @calendar)
+  claim history.explains_exceptions(@log, @calendar)
 
 pub fn Node.new(name: Str) -> Node { Node { name } }
 
@@ -49,6 +58,16 @@ pub fn Node.make(edit self, change: Change) {
   }
 
   claim if fails { identical(self, old self) }
+
+  // It's in this device's name, and has seen just the edits that the device had.
+  claim if succeeds {
+    @log.last() is some(saved)
+      and saved.origin.author == @name
+      and identical(saved.origin.seen, old @version)
+  }
+
+  // Only a refusal stops it.
+  claim succeeds == (refusals.refusal(old @calendar, @name, change) is none)
 
   if refusals.refusal(@calendar, @name, change) is some(reason) { fail reason }
   @commit(Frozen.of(Edit { origin: Origin { author: @name, seen: @version }, change }))
@@ -85,6 +104,7 @@ fn Node.is_ready(self, update: Edit) -> Bool {
 
 fn Node.commit(edit self, take update: Frozen<Edit>) {
   proved require update.origin.id().number == @version.count(update.origin.author)
+  proved require @version.has_all(update.origin.seen)
 
   @calendar.apply(update)
   @version.advance(update.origin.author)

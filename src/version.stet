@@ -13,10 +13,24 @@ pub fn Version.count(self, author: Str) -> Size { @counts.get(author) else 0 }
 
 pub fn Version.has(self, id: EditId) -> Bool { id.number < @count(id.author) }
 
+pub spec fn Version.has_all(self, other: Version) -> Bool {
+  every author: Text { other.count(author) <= @count(author) }
+}
+
 // How many of these edits the other version doesn't have.
 pub fn Version.lead_over(self, other: Version) -> Int {
+  claim (result == 0) == other.has_all(self)
+
   var lead = 0
-  for author, count in @counts { lead += max(count - other.count(author), 0) }
+  for author, count in @counts {
+    invariant lead >= 0
+    invariant (lead == 0)
+      == every done: Text { _rest.has(done) or @count(done) <= other.count(done) }
+
+    prove @count(author) == count
+    lead += max(count - other.count(author), 0)
+  }
+
   lead
 }
 
