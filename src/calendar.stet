@@ -206,12 +206,36 @@ fn entries_of(series: SeriesId, occurrences: [Occurrence]) -> List<Entry> {
   occurrences.map(occurrence => Entry { series, occurrence })
 }
 
+pub spec fn Calendar.stranded_copies(self, entry: StrandedEntry) -> Int {
+  item = entry.stranded
+  if @occurs(entry.series, item.original) {
+    0
+  } else {
+    @copies(entry.series, item.original, item.exception)
+  }
+}
+
+// Stranded exceptions go by original date, then by series, and then by the edit that made them.
+pub spec fn StrandedEntry.is_before(self, other: StrandedEntry) -> Bool {
+  (a, b) = (@stranded.exception.id, other.stranded.exception.id)
+  (@stranded.original, @series.name, @series.creator, a.author, a.number)
+    < (other.stranded.original, other.series.name, other.series.creator, b.author, b.number)
+}
+
 // Every stranded exception, in order of original date. It takes no range, so that none is hidden.
 pub fn Calendar.stranded(self) -> List<StrandedEntry> {
   claim every entry: StrandedEntry { result.has(entry) == @strands(entry.series, entry.stranded) }
 
+  // None is listed more often than it's held, and they're in order.
+  claim every entry: StrandedEntry { result.count_of(entry) == @stranded_copies(entry) }
+  claim every j in 0..result.size, i in 0..j { not result[j].is_before(result[i]) }
+
   var entries = List<StrandedEntry>()
   for key, one in @series {
+    invariant every entry: StrandedEntry {
+      entries.count_of(entry) == if _rest.has(entry.series) { 0 } else { @stranded_copies(entry) }
+    }
+
     invariant every entry: StrandedEntry {
       entries.has(entry) == (not _rest.has(entry.series) and @strands(entry.series, entry.stranded))
     }
@@ -221,7 +245,8 @@ pub fn Calendar.stranded(self) -> List<StrandedEntry> {
 
   entries.sort_by(entry => {
     item = entry.stranded
-    (item.original, entry.series.name[..], entry.series.creator[..], item.exception.id.author[..])
+    id = item.exception.id
+    (item.original, entry.series.name[..], entry.series.creator[..], id.author[..], id.number)
   })
 
   entries

@@ -71,10 +71,12 @@ pub fn winner(standing: [Exception]) -> Exception? {
   claim if result is some(chosen) {
     every other in standing {
       if (other.effect is :canceled) == (chosen.effect is :canceled) {
-        chosen.id.author <= other.id.author
+        (chosen.id.author, chosen.id.number) <= (other.id.author, other.id.number)
       }
     }
   }
 
-  standing.min_by(exception => (exception.effect is not :canceled, exception.id.author[..]))
+  standing.min_by(
+    exception => (exception.effect is not :canceled, exception.id.author[..], exception.id.number)
+  )
 }

@@ -211,8 +211,26 @@ pub fn Series.stranded(self) -> List<Stranded> {
       == (@exceptions_on(item.original).has(item.exception) and not @occurs(item.original))
   }
 
+  claim every item: Stranded {
+    result.count_of(item)
+      == if @occurs(item.original) {
+        0
+      } else {
+        @exceptions_on(item.original).count_of(item.exception)
+      }
+  }
+
   var listed = List<Stranded>()
   for original, standing in @standing {
+    invariant every item: Stranded {
+      listed.count_of(item)
+        == if _rest.has(item.original) or @occurs(item.original) {
+          0
+        } else {
+          @exceptions_on(item.original).count_of(item.exception)
+        }
+    }
+
     invariant every item: Stranded {
       listed.has(item)
         == (not _rest.has(item.original)
