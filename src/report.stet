@@ -18,6 +18,7 @@ pub fn agenda(known: Calendar, first: Day, last: Day) -> List<Text> {
   spec scheduled = known.agenda(first, last)
   spec stranded = known.stranded()
   claim result.size == max(scheduled.size, 1) + stranded.size
+  claim if scheduled.is_empty() { result[0] == "nothing scheduled" }
   claim every at, entry in scheduled {
     result[at] == occurrence_line(label_of(known, entry.series), entry.occurrence)
   }

@@ -1,4 +1,6 @@
 // One repeating event: its schedule, and its exceptions, each kept under its original date.
+part lemmas/series
+
 import ./exceptions { Action, Exception, Minute, Slot }
 import ./pattern { Day, Pattern }
 import ./timeline { Setting, Timeline }

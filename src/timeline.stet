@@ -2,6 +2,8 @@
 //
 // A split doesn't make a second series, as it does in iCalendar, where two devices that split the
 // same series end up with two overlapping copies. Here each day has exactly one value.
+part lemmas/timeline
+
 import ./pattern { Day }
 import ./version { EditId, Origin }
 
