@@ -1,4 +1,5 @@
-// The proof that devices with the same edits show the same agenda. Nothing here runs.
+// The proofs that devices with the same edits show the same agenda, and that one exchange brings a
+// device up to date. Nothing here runs.
 //
 // Node's claims give a calendar's contents in terms of its log, with no mention of order. What's
 // left to show is that no choice among those contents ends in a tie.
@@ -9,6 +10,7 @@ import ./node { Node }
 import ./pattern { Day }
 import ./series { Value }
 import ./timeline { Setting }
+import ./version { Version }
 
 pub spec fn has_edits_of(a: Node, b: Node) -> Bool {
   every theirs in b.log {
@@ -150,4 +152,15 @@ proof fn exceptions_never_tie(a: Node, id: SeriesId, day: Day, x: Exception, y: 
     prove a.calendar.copies(id, day, x) > 0 and a.calendar.copies(id, day, y) > 0
     prove history.stands(a.log, id, day, x) and history.stands(a.log, id, day, y)
   }
+}
+
+// One answer that gets through brings a device all that the other had, however late it is. `asked`
+// is the version that the device had when it asked.
+pub fn catch_up(edit asker: Node, edit other: Node, asked: Version) {
+  proved require asker.version.has_all(asked)
+  claim every theirs in old other.log {
+    any ours in asker.log { ours.origin.id() == theirs.origin.id() }
+  }
+
+  if other.receive(:ask(asked)) is some(answer) { _ = asker.receive(answer) }
 }

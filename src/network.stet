@@ -118,11 +118,29 @@ pub fn Network.tick(edit self) {
 
 // Runs until the devices that are up and online all have the same edits.
 pub fn Network.settle(edit self) {
+  claim @is_level()
+
   while not @is_settled() { @tick() }
 }
 
+spec fn Network.is_level(self) -> Bool {
+  every a in @devices, b in @devices {
+    if a.is_online and b.is_online and a.power is :up(one) and b.power is :up(two) {
+      one.version == two.version
+    }
+  }
+}
+
 fn Network.is_settled(self) -> Bool {
+  claim if result { @is_level() }
+
   versions = @devices.filter_map(device => device.connected()?.version)
+  prove every device in @devices {
+    if device.is_online and device.power is :up(running) {
+      any version in versions { identical(version, running.version) }
+    }
+  }
+
   versions.all(version => version == versions[0])
 }
 

@@ -17,8 +17,13 @@ pub spec fn Version.has_all(self, other: Version) -> Bool {
   every author: Text { other.count(author) <= @count(author) }
 }
 
+pub spec fn Version.count_beyond(self, other: Version) -> Int {
+  @counts.entry_list().sum(entry => max(entry.value - other.count(entry.key), 0))
+}
+
 // How many of these edits the other version doesn't have.
 pub fn Version.lead_over(self, other: Version) -> Int {
+  claim result == @count_beyond(other)
   claim (result == 0) == other.has_all(self)
 
   var lead = 0
@@ -38,8 +43,24 @@ pub fn Version.lead_over(self, other: Version) -> Int {
 pub fn Version.advance(edit self, author: Str) {
   claim @count(author) == (old self).count(author) + 1
   claim every other: Text { other == author or @count(other) == (old self).count(other) }
+  claim every other: Version {
+    @count_beyond(other)
+      == (old self).count_beyond(other) + if @count(author) > other.count(author) { 1 } else { 0 }
+  }
 
   @counts[author] = @count(author) + 1
+}
+
+pub proof fn has_each(larger: Version, smaller: Version) {
+  require every id: EditId {
+    if smaller.has(id) { larger.has(id) }
+  }
+
+  claim larger.has_all(smaller)
+
+  prove every author: Text { smaller.count(author) <= larger.count(author) } by {
+    prove not smaller.has(EditId { author, number: larger.count(author) })
+  }
 }
 
 // Who made an edit, and which edits they had then.
