@@ -1,4 +1,5 @@
 // SPEC.md's three promises, and the other things that a user would notice, on a bad network.
+import ./network { Faults }
 
 const opening = """
   devices ann bob
@@ -80,6 +81,39 @@ test "an author can dismiss a stranded exception" (seed: Int) {
   ]
 
   expect_january(edits, seed, ["nothing scheduled"])
+}
+
+test "what a device does offline reaches the others once it's online" (seed: Int) {
+  edits = [
+    "ann: cancel standup 2027-01-11",
+    "settle",
+    "bob: offline",
+    "bob: restore standup 2027-01-11",
+    "bob: cancel standup 2027-01-18",
+    "wait 20",
+    "bob: online",
+  ]
+
+  expect_january(edits, seed, [
+    "mon 2027-01-04 09:00 standup",
+    "mon 2027-01-11 09:00 standup",
+    "mon 2027-01-18 09:00 standup, canceled by bob",
+    "mon 2027-01-25 09:00 standup",
+  ])
+}
+
+test "the network has the faults that it's given, and a wait takes as long as it says" {
+  var world = Network(["ann", "bob"], 1)
+  faults = Faults { loss: 1, duplicate: 2, crash: 3, delay: 4 }
+  expect run(edit world, :set_faults(faults)) == "" and world.faults == faults
+  expect run(edit world, :wait(7)) == "" and world.now == 7
+}
+
+test "settling prints the traffic so far" {
+  var world = Network(["ann", "bob"], 1)
+  world.crash(1)
+  for _ in 0..5 { world.tick() }
+  expect run(edit world, :settle) == "settled at tick 5: 5 sent, 4 lost, 0 duplicated, 1 crash\n"
 }
 
 test "devices differ until they've met" {

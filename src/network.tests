@@ -87,6 +87,37 @@ test "delays slow an exchange down" {
   expect quick.now < 10 and slow.now > 50
 }
 
+test "delays vary, so that messages overtake each other" {
+  var network = three_devices(1, Faults { delay: 3 }), waits = Set<Int>()
+  for _ in 0..50 {
+    network.arrivals.clear()
+    network.tick()
+    for due, _ in network.arrivals { waits.add(due - network.now) }
+  }
+
+  expect waits == Set.of([1, 2, 3, 4])
+}
+
+test "a device that's offline or down sends nothing, and what's sent to it is lost" {
+  var network = Network(["ann", "bob"], 1)
+  if each(true, false) { network.set_online(bob, false) } else { network.crash(bob) }
+  for _ in 0..10 { network.tick() }
+  expect network.tally.sent == 10 and network.tally.lost == 9
+}
+
+test "a crash can come at any point in a message, and the edits before it are kept" {
+  var sender = Node("ann"), rng = random.new(1), kept = Set<Int>()
+  for name in ["a", "b", "c"] { sender.make(creation(name)) }
+  for _ in 0..100 {
+    var receiver = Node("bob")
+    crash_during(edit receiver, :edits(sender.log), edit rng)
+    expect receiver.log == sender.log[..receiver.log.size]
+    kept.add(receiver.log.size)
+  }
+
+  expect kept == Set.of([0, 1, 2, 3])
+}
+
 test "a lone device has nobody to ask" {
   var network = Network(["ann"], 1)
   network.tick()

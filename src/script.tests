@@ -58,6 +58,10 @@ test "a mistake is reported with its line" {
     == `2: expected network, wait, settle, agenda, or a device's name and a colon, but found "cat:"`
   expect complaint_at("ann: change standup")
     == `2: expected daily, weekly, monthly or "at" at the end of the line`
+  expect complaint_at("ann: create lunch from 2027-01-04 at 12:00")
+    == `2: expected daily, weekly or monthly, but found "at"`
+  expect complaint_at("ann: move lunch 2027-01-04 to 2027-01-05")
+    == `2: expected "at" at the end of the line`
 }
 
 test "a line with any word replaced is parsed or rejected" (position: u8, word: Text) {
