@@ -61,7 +61,6 @@ pub proof fn same_stranded(a: Node, b: Node) {
     theirs[i - 1].is_before(theirs[i]) or identical(theirs[i - 1], theirs[i])
   } by {
     (x, y) = (theirs[i - 1], theirs[i])
-    prove b.calendar.strands(x.series, x.stranded) and b.calendar.strands(y.series, y.stranded)
     exceptions_never_tie(
       b, x.series, x.stranded.original, x.stranded.exception, y.stranded.exception,
     )
@@ -79,7 +78,6 @@ proof fn same_occurrence(a: Node, b: Node, id: SeriesId, day: Day) {
   }
 
   same_beginning(a, b, id)
-  same_beginning(b, a, id)
   if a.calendar.series.get(id) is some(one) and b.calendar.series.get(id) is some(two) {
     prove every setting: Setting<Value> {
       one.offers(setting, day) == two.offers(setting, day)
@@ -94,11 +92,6 @@ proof fn same_occurrence(a: Node, b: Node, id: SeriesId, day: Day) {
     }
 
     same_exceptions(a, b, id, day)
-    prove every x: Exception {
-      one.exceptions_on(day).has(x) == two.exceptions_on(day).has(x)
-    } by {
-      prove a.calendar.copies(id, day, x) == b.calendar.copies(id, day, x)
-    }
 
     prove every x in one.exceptions_on(day), y in one.exceptions_on(day) {
       if x.id == y.id { x == y }
@@ -137,10 +130,8 @@ proof fn settings_never_tie(a: Node, id: SeriesId, day: Day, x: Setting<Value>, 
   claim if a.calendar.series.get(id) is some(one) and one.ties(x, y, day) { identical(x, y) }
 
   if a.calendar.series.get(id) is some(one) and one.ties(x, y, day) {
-    prove a.calendar.offers(id, x, day) and a.calendar.offers(id, y, day)
     prove history.applies(a.log, id, one.first_day, x, day)
       and history.applies(a.log, id, one.first_day, y, day)
-    prove x.id == y.id
   }
 }
 

@@ -197,8 +197,6 @@ fn Node.missing_from(self, theirs: Version) -> Log {
   claim can_follow(result, theirs)
 
   count = @version.lead_over(theirs)
-  prove count == @log.count(saved => not theirs.has(saved.origin.id()))
-  prove lacked_by(@log, theirs).size == count
   var missing: Log = []
   for at, saved in reverse @log {
     invariant identical(missing.reversed(), lacked_by(@log[at..], theirs))
@@ -211,7 +209,6 @@ fn Node.missing_from(self, theirs: Version) -> Log {
     if not theirs.has(saved.origin.id()) { missing.push(saved) }
   }
 
-  prove identical(missing.reversed(), lacked_by(@log, theirs))
   proof the_rest_can_follow(@log, theirs)
   missing.reverse()
   missing

@@ -74,15 +74,7 @@ pub fn Timeline.at<T: Copy>(self, day: Day) -> T {
 
   covering = @spans.filter(span => span.covers(day))
   prove every span in covering { @offers(span.setting(), day) }
-  prove every setting: Setting<T> {
-    if @offers(setting, day) {
-      any span in covering { identical(span.setting(), setting) }
-    }
-  }
 
   winner = covering.min_by(span => (-span.from, span.id.author[..])) else return @initial
-  prove every span in covering { not span.setting().beats(winner.setting()) }
-  prove @offers(winner.setting(), day)
-  prove every other: Setting<T> { not (@offers(other, day) and other.beats(winner.setting())) }
   winner.value
 }

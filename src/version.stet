@@ -27,14 +27,7 @@ pub fn Version.lead_over(self, other: Version) -> Int {
   claim (result == 0) == other.has_all(self)
 
   var lead = 0
-  for author, count in @counts {
-    invariant lead >= 0
-    invariant (lead == 0)
-      == every done: Text { _rest.has(done) or @count(done) <= other.count(done) }
-
-    prove @count(author) == count
-    lead += max(count - other.count(author), 0)
-  }
+  for author, count in @counts { lead += max(count - other.count(author), 0) }
 
   lead
 }

@@ -8,16 +8,5 @@ proof fn the_rest_can_follow(log: [Frozen<Edit>], theirs: Version) {
   if log.last() is some(newest) {
     older = log[..log.size - 1]
     the_rest_can_follow(older, theirs)
-    rest = lacked_by(older, theirs)
-    prove every id: EditId {
-      if newest.origin.seen.has(id) and not theirs.has(id) {
-        any saved in rest { saved.origin.id() == id }
-      }
-    }
-
-    prove identical(
-      lacked_by(log, theirs),
-      if theirs.has(newest.origin.id()) { rest } else { rest + [newest] },
-    )
   }
 }

@@ -35,6 +35,7 @@ pub proof fn look_alike(one: Series, two: Series, day: Day) {
   claim one.occurs(day) == two.occurs(day)
   claim one.occurrence(day) == two.occurrence(day)
 
+  // Both timelines have the same settings.
   prove every x: Setting<Rhythm> { one.rhythms.offers(x, day) == two.rhythms.offers(x, day) } by {
     prove one.offers(of_rhythm(x), day) == two.offers(of_rhythm(x), day)
   }
@@ -43,18 +44,21 @@ pub proof fn look_alike(one: Series, two: Series, day: Day) {
     prove one.offers(of_minute(x), day) == two.offers(of_minute(x), day)
   }
 
+  // No two patterns tie.
   prove every x: Setting<Rhythm>, y: Setting<Rhythm> {
     if one.rhythms.ties(x, y, day) { identical(x, y) }
   } by {
     prove one.ties(of_rhythm(x), of_rhythm(y), day)
   }
 
+  // Nor do two times.
   prove every x: Setting<Minute>, y: Setting<Minute> {
     if one.minutes.ties(x, y, day) { identical(x, y) }
   } by {
     prove one.ties(of_minute(x), of_minute(y), day)
   }
 
+  // So the same pattern, time and exception win.
   timeline.agree(one.rhythms, two.rhythms, day)
   timeline.agree(one.minutes, two.minutes, day)
   prove exceptions.winner(one.exceptions_on(day)) == exceptions.winner(two.exceptions_on(day))
