@@ -34,6 +34,8 @@
   brings its date back.
 - Of concurrent exceptions on one date, the agenda shows only the winner, but all are listed if they're
   stranded. One that was replaced, by someone who had seen it, is gone and isn't listed.
+- Stranded exceptions are listed by original date, then by series, then by author. In both lists,
+  series go by name, and then by creator.
 - A device refuses to create a series with a name that it already has, and to take a bare name that
   several series share.
 - A name is one word, with no colon, slash, # or control character.

@@ -72,24 +72,50 @@ src/calendar.stet, series.stet, timeline.stet and exceptions.stet merge the edit
 src/network.stet is the simulation. It takes saving one edit to be all or nothing.
 
 ## What's proved
-- An agenda lists each occurrence in its range exactly once, and no others, whatever the splits.
-- A canceled occurrence is still listed as canceled after a change of time, or a move.
-- Every exception whose date has no occurrence is listed as stranded, with its author.
+**Agendas**
+- An agenda lists each occurrence in its range exactly once, and no others, whatever the splits. They
+  go by time, then by series, then by original date.
+- A pattern gives just the dates that it names, at its interval. This takes std's calendar as right.
+- A new pattern or time applies from its date on, and replaces only what its author had seen. Which
+  concurrent split or exception wins is as "How edits merge" says.
+- A cancellation takes effect, even if it arrives after a change of time or a move. The occurrence is
+  still listed as canceled after another of those.
 - An exception stays on its date, whatever is done to the series or to other occurrences. It only
   goes by an edit whose author had seen it, and only its own author can dismiss it.
-- A device saves each change that it accepts, and never takes an edit twice. No message removes a
-  saved edit, and a device that recovers from its log has all of them.
+- Every exception whose date has no occurrence is listed as stranded, once, whatever the range. Its
+  line names its author and its series, with the creator if the name is shared.
+- The `agenda` command prints a line for each of these entries under each running device's name,
+  unless output is lost.
+
+**Devices**
+- A device saves each change that it accepts, and never takes an edit twice. No message, crash or
+  restart removes a saved edit, or takes a device offline or online.
+- A device's calendar is the result of just the edits in its log, before and after a crash.
+  src/history.stet says what that result is.
+- Devices with the same edits list the same occurrences and stranded exceptions, in the same order,
+  in whatever order the edits came (src/convergence.stet).
+- An answer has just the edits that the asker lacked. If it arrives whole, however late, the asker
+  then has every edit that the other had. `settle` only ends when the connected devices have the same
+  edits, going by their ids.
+
+These are about calls that return, so they don't rule out a panic, or running out of memory.
 
 ## What's only tested
-- Which dates a pattern gives, which split wins, and which of two concurrent moves does. The proofs
-  above take a series' dates as given.
-- That every edit reaches every connected device, and that devices with the same edits show the same
-  agenda. Random users edit on a network with every fault, and what each device shows is compared
-  with a plain model (src/simulation.tests).
-- That what a device shows is the result of just the edits in its log, before and after a crash.
-- The simulation, the refusals, reading scripts and printing agendas.
+- That the simulated network delivers an answer in the end, so that every edit reaches every
+  connected device and `settle` does end. That its faults and tallies are as the script asks.
+- That two devices never use the same id for different edits. It's only proved within one log.
+- Which changes a device refuses, and that a script's command becomes the right edit on the right
+  device.
+- How dates and times are written, and the rest of a line's wording.
+- Reading scripts and options, and the exit codes.
 
-That a log is in order when it's replayed, and that an edit's series exists, are checked at run time.
+Random users edit on a network with every fault, and what each device prints and refuses is compared
+with a plain model (src/simulation.tests).
 
+## What's checked at run time
+That a log is in order when it's replayed, that an edit's series exists, and that a device never
+creates one name twice. Any of these would stop the program.
+
+## Speed
 100,000 cancellations on five devices take about 2 seconds. Splits of one series take quadratic
 time, and 10,000 take about 9 seconds.
