@@ -1,4 +1,5 @@
 // SPEC.md's three promises, and the other things that a user would notice, on a bad network.
+import tasks
 import ./network { Faults }
 
 const opening = """
@@ -187,4 +188,48 @@ test "series with the same name are told apart by their creators" {
         tue 2027-01-05 12:00 bob/lunch
 
     """
+}
+
+// Runs the lines once for each of the first `count` series, with its name in place of NAME, and
+// returns how many were refused.
+fn run_for_series(edit world: Network, lines: Str, count: Int) -> Int {
+  var refusals = 0
+  for number in 0..count {
+    for step in script.parse("devices ann bob\n" + lines.replace("NAME", "s{number}")).steps {
+      _ = run(edit world, step.command) catch _ { refusals += 1 }
+    }
+  }
+
+  refusals
+}
+
+// In a test, CPU time is a count of calls and loop passes, so it's the same on any machine. These
+// edits take under 3 ms of it, and wouldn't fit in 5 if each looked through the 3,000 series.
+test "an edit's work doesn't grow with the number of other series" {
+  set_time_limit(120s)
+  (lines, is_refused) = each(
+    ("ann: create new-NAME from 2027-01-04 daily at 09:00", false),
+    ("ann: create NAME from 2027-01-04 daily at 09:00", true),
+    ("ann: change NAME at 10:00", false),
+    ("ann: split NAME from 2027-01-11 weekly tue", false),
+    ("ann: move NAME 2027-01-04 to 2027-01-05 at 10:00", false),
+    ("ann: cancel NAME 2027-01-04\nann: restore ann/NAME 2027-01-04", false),
+    (
+      "ann: cancel NAME 2027-01-04\nann: change NAME weekly tue\nann: dismiss NAME 2027-01-04",
+      false,
+    ),
+    ("ann: cancel unknown-NAME 2027-01-04", true),
+    ("ann: cancel NAME 2027-01-04\nsettle", false),
+  )
+
+  var crowded = Network(["ann", "bob"], 1)
+  expect run_for_series(edit crowded, "ann: create NAME from 2027-01-04 daily at 09:00", 3000) == 0
+  crowded.settle()
+
+  refusals = tasks.isolated(limits: tasks.Limits { cpu: :total(5ms) }, () => {
+    var world = copy crowded
+    run_for_series(edit world, lines, 200)
+  })
+
+  expect refusals == if is_refused { 200 } else { 0 }
 }
