@@ -19,16 +19,21 @@ pub type Change =
 // What devices save and exchange.
 pub data Edit { origin: Origin, change: Change }
 
-pub type Calendar { pub readonly series: Map<SeriesId, Series> = Map() }
+pub type Calendar {
+  pub readonly series: Map<SeriesId, Series> = Map(),
+  by_name: Map<Text, List<SeriesId>> = Map(),
+}
+  // A name leads to just the series that have it.
+  claim every name: Text {
+    (@by_name.get(name) else []) == @series.keys().filter(id => id.name == name)
+  }
 
 pub data Entry { series: SeriesId, occurrence: Occurrence }
 pub data StrandedEntry { series: SeriesId, stranded: Stranded }
 
 pub fn Calendar.new() -> Calendar { Calendar {} }
 
-pub fn Calendar.named(self, name: Str) -> List<SeriesId> {
-  @series.keys().filter(id => id.name == name)
-}
+pub fn Calendar.named(self, name: Str) -> [SeriesId] { @by_name.get(name) else [] }
 
 // Call this once for each edit, after all those that its author had seen. Any such order gives the
 // same agenda.
@@ -95,6 +100,7 @@ pub fn Calendar.apply(edit self, update: Edit) {
       id = SeriesId { creator: update.origin.author, name: new.name }
       if @series.has(id) { panic("a device never uses a name twice") }
       @series[id] = Series(new.first_day, new.pattern, new.minute)
+      @by_name.get_or_insert(new.name, []).push(id)
     }
     :revise(id, revision) => @series[id].revise(update.origin, revision)
     :occurrence(id, day, action) => @series[id].edit_occurrence(update.origin, day, action)

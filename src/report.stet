@@ -36,7 +36,7 @@ pub fn agenda(known: Calendar, first: Day, last: Day) -> List<Text> {
   lines + known.stranded().map(entry => stranded_line(labels[entry.series], entry.stranded))
 }
 
-// What a script on this device would call the series. It's the slow way to say it, for claims.
+// What a script on this device would call the series. Only claims use it.
 fn label_of(known: Calendar, id: SeriesId) -> Text {
   if known.named(id.name).size > 1 { "{id.creator}/{id.name}" } else { id.name }
 }
