@@ -187,6 +187,9 @@ fn Network.deliver(edit self, packet: Packet) {
 
 // The receiver saves some of the message's edits at most, and answers nothing.
 fn crash_during(edit receiver: Node, message: Message, edit rng: random.Rng) {
+  // It starts again from its log. No test can tell, since it then shows what it did before.
+  claim any Node.recover() returned recovered { identical(receiver, recovered) }
+
   if message is :edits(offered) {
     _ = receiver.receive(:edits(offered[..rng.between(0, offered.size)]))
   }

@@ -64,6 +64,9 @@ fn labels_in(known: Calendar) -> Map<SeriesId, Text> {
 }
 
 fn occurrence_line(label: Str, shown: Occurrence) -> Text {
+  // It says when the occurrence takes place, and one with no exception has no mark.
+  claim result.starts_with("{slot_text(shown.slot)} {label}")
+  claim if shown.exception is none { result.ends_with(label) }
   claim if shown.exception is some(cause) and cause.effect is :canceled {
     result.ends_with(", canceled by {cause.id.author}")
   }
