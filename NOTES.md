@@ -4,6 +4,15 @@
 - **Is "an occurrence" a date, or a week's meeting?** SPEC.md identifies it by its original date, so
   that's what is never shown twice. If one split moves the meeting to Mondays, and another moves it
   to Thursdays from a Wednesday on, that one week has both. They count as two occurrences.
+  So do a Monday that was moved to that Thursday and the Thursday itself, even at the same time.
+- **May someone else's edit remove my stranded exception?** Here it may. If bob's new pattern strands
+  ann's move, and cat, who has seen the move but not the pattern, restores that occurrence, the move
+  is no longer listed for ann. "Always listed" could mean until ann herself dismisses it.
+- **Should I be told that my move lost?** If two people move one occurrence at once, both see only the
+  winner. The other move could be listed, as a stranded one is.
+- **Should a split that repeats the pattern keep its weeks?** Here `weekly mon every 2 at 10:00` from
+  an off week swaps the weeks, and strands later cancellations, though its author may only have meant
+  a new time. A split with just `at 10:00` keeps them.
 - **Should a cancellation follow the meeting to its new weekday?** Here it doesn't. It stays on its
   date and is listed as stranded, and the meeting on the new weekday takes place.
 - **Who is an author?** Here it's a device. Someone with two devices is two authors, so every device
@@ -29,13 +38,15 @@
 - A moved occurrence keeps the date and time that it was moved to when the series' time changes. It's
   listed in the range that it was moved to, and is still named by its original date.
 - A canceled occurrence is listed, marked as canceled, on its original date. It has to be restored
-  before it can be moved or canceled again. Anyone may restore it.
+  before it can be moved or canceled again. Anyone may restore it. That doesn't bring back a move
+  that it had before it was canceled.
 - A stranded move puts nothing on the agenda. A stranded exception applies again if a later pattern
   brings its date back.
 - Of concurrent exceptions on one date, the agenda shows only the winner, but all are listed if they're
   stranded. One that was replaced, by someone who had seen it, is gone and isn't listed.
 - Stranded exceptions are listed by original date, then by series, then by author. In both lists,
   series go by name, and then by creator.
+- Names sort by their bytes, in lists and in ties, so `Zoe` comes before `ann`.
 - A device refuses to create a series with a name that it already has, and to take a bare name that
   several series share.
 - A name is one word, with no colon, slash, # or control character.

@@ -85,7 +85,7 @@ src/network.stet is the simulation. It takes saving one edit to be all or nothin
 - Every exception whose date has no occurrence is listed as stranded, once, whatever the range. Its
   line names its author and its series, with the creator if the name is shared.
 - The `agenda` command prints a line for each of these entries under each running device's name,
-  unless output is lost.
+  unless output is lost. An occurrence's line begins with its date, time and series.
 
 **Devices**
 - A device saves each change that it accepts, and never takes an edit twice. No message, crash or
@@ -96,7 +96,7 @@ src/network.stet is the simulation. It takes saving one edit to be all or nothin
   in whatever order the edits came (src/convergence.stet).
 - An answer has just the edits that the asker lacked. If it arrives whole, however late, the asker
   then has every edit that the other had. `settle` only ends when the connected devices have the same
-  edits, going by their ids.
+  edits. All of this goes by the edits' ids.
 
 These are about calls that return, so they don't rule out a panic, or running out of memory.
 
@@ -107,7 +107,7 @@ These are about calls that return, so they don't rule out a panic, or running ou
 - Which changes a device refuses, and that a script's command becomes the right edit on the right
   device.
 - How dates and times are written, and the rest of a line's wording.
-- Reading scripts and options, and the exit codes.
+- Reading scripts and options, running every command in turn, and the exit codes.
 
 Random users edit on a network with every fault, and what each device prints and refuses is compared
 with a plain model (src/simulation.tests).
@@ -117,5 +117,12 @@ That a log is in order when it's replayed, that an edit's series exists, and tha
 creates one name twice. Any of these would stop the program.
 
 ## Speed
-100,000 cancellations on five devices take about 2 seconds. Splits of one series take quadratic
-time, and 10,000 take about 9 seconds.
+100,000 cancellations on five devices take about 2 seconds, in one series or in 50,000. These are
+slower:
+- Splits of one series take quadratic time, and 10,000 take about 9 seconds.
+- Each crash replays the device's whole log. With `crash 5`, 10,000 edits that are each followed by
+  `settle` take about 40 seconds.
+- Devices ask again in every tick, and each late answer repeats all that they lacked. With
+  `delay 1000000`, 10,000 edits, a `settle` and `wait 1000000` take a minute and 7 GB.
+- Each edit records what its author had from every device. 1,000 devices with two edits each take
+  about 20 seconds.
