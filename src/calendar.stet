@@ -1,4 +1,5 @@
 // All of one device's series, the edits that change them, and what an agenda shows.
+import ./endings { Ending }
 import ./exceptions { Action, Exception, Minute }
 import ./history
 import ./pattern { Day, Pattern }
@@ -9,11 +10,18 @@ import ./version { Origin }
 // Disconnected devices may choose the same name, and then they've made two series.
 pub data SeriesId { creator: Text, name: Text }
 
-pub data NewSeries { name: Text, first_day: Day, pattern: Pattern, minute: Minute }
+pub data NewSeries {
+  name: Text,
+  first_day: Day,
+  pattern: Pattern,
+  minute: Minute,
+  ending: Ending = :endless,
+}
 
 pub type Change =
   | create(NewSeries)
   | revise(SeriesId, Revision)
+  | end(SeriesId, Ending)
   | occurrence(SeriesId, original: Day, Action)
 
 // What devices save and exchange.
@@ -99,10 +107,13 @@ pub fn Calendar.apply(edit self, update: Edit) {
     :create(new) => {
       id = SeriesId { creator: update.origin.author, name: new.name }
       if @series.has(id) { panic("a device never uses a name twice") }
-      @series[id] = Series(new.first_day, new.pattern, new.minute)
+      var created = Series(new.first_day, new.pattern, new.minute)
+      created.end(update.origin, new.ending)
+      @series[id] = created
       @by_name.get_or_insert(new.name, []).push(id)
     }
     :revise(id, revision) => @series[id].revise(update.origin, revision)
+    :end(id, ending) => @series[id].end(update.origin, ending)
     :occurrence(id, day, action) => @series[id].edit_occurrence(update.origin, day, action)
   }
 }

@@ -42,6 +42,10 @@ fn run_on(edit world: Network, device: Size, command: DeviceCommand) {
       id = resolve(world.node(device).calendar, name)
       world.make(device, :revise(id, revision))
     }
+    :end(name, ending) => {
+      id = resolve(world.node(device).calendar, name)
+      world.make(device, :end(id, ending))
+    }
     :occurrence(name, original, action) => {
       id = resolve(world.node(device).calendar, name)
       world.make(device, :occurrence(id, original, action))

@@ -33,7 +33,7 @@ pub spec fn undoes(update: Edit, id: SeriesId, day: Day, exception: Exception) -
 pub spec fn series_of(update: Edit) -> SeriesId {
   match update.change {
     :create(new) => SeriesId { creator: update.origin.author, name: new.name }
-    :revise(id, _) | :occurrence(id, _, _) => id
+    :revise(id, _) | :end(id, _) | :occurrence(id, _, _) => id
   }
 }
 

@@ -2,6 +2,7 @@
 // no state and ignores the edits' order. It shares the program's types, but none of its logic.
 import time
 import ./calendar { Change, Entry, NewSeries, SeriesId, StrandedEntry }
+import ./endings { Ending }
 import ./exceptions { Effect, Exception, Slot }
 import ./pattern { Day, Pattern }
 import ./series { Occurrence, Revision, Stranded }
@@ -58,9 +59,40 @@ pub fn falls_on(pattern: Pattern, start: Day, day: Day) -> Bool {
   day >= start and is_chosen and periods % pattern.interval == 0
 }
 
-fn occurs(facts: [Fact], id: SeriesId, new: NewSeries, day: Day) -> Bool {
+fn is_given(facts: [Fact], id: SeriesId, new: NewSeries, day: Day) -> Bool {
   setting = decider(facts, id, new, day, revision => revision.pattern is not none)
   falls_on(setting?.revision.pattern else new.pattern, setting?.from else new.first_day, day)
+}
+
+// The ending that an edit gives the series, if it gives it one.
+fn ending_of(fact: Fact, id: SeriesId) -> Ending? {
+  match fact.change {
+    :create(new) if new.name == id.name and fact.id.author == id.creator => new.ending
+    :end(target, ending) if target == id => ending
+    else => none
+  }
+}
+
+// The authors of the endings that rule out a day, and that no later ending replaced.
+fn enders(facts: [Fact], id: SeriesId, day: Day) -> List<Text> {
+  var authors = List<Text>()
+  for fact in facts {
+    ending = ending_of(fact, id) else continue
+    if facts.any(later => ending_of(later, id) is not none and later.seen.has(fact.id)) { continue }
+    is_past = match ending {
+      :on(last) => day > last
+      :endless => false
+      :deleted => true
+    }
+
+    if is_past { authors.push(fact.id.author) }
+  }
+
+  authors
+}
+
+fn occurs(facts: [Fact], id: SeriesId, new: NewSeries, day: Day) -> Bool {
+  is_given(facts, id, new, day) and enders(facts, id, day).is_empty()
 }
 
 // The exceptions on a day that no later edit undid, in order of author.
@@ -170,6 +202,8 @@ pub fn lines(facts: [Fact], days: [Day], first: Day, last: Day) -> List<Text> {
 pub fn accepts(facts: [Fact], author: Str, change: Change) -> Bool {
   match change {
     :create(new) => not facts.any(fact => fact.change is :create(had) and had.name == new.name)
+      and not ends_too_soon(new, new.ending)
+    :end(id, ending) => creation(facts, id) is some(new) and not ends_too_soon(new, ending)
     :revise(id, revision) =>
       creation(facts, id) is some(new) and (revision.from else new.first_day) >= new.first_day
     :occurrence(id, day, action) => {
@@ -182,6 +216,10 @@ pub fn accepts(facts: [Fact], author: Str, change: Change) -> Bool {
       }
     }
   }
+}
+
+fn ends_too_soon(new: NewSeries, ending: Ending) -> Bool {
+  ending is :on(last) and last < new.first_day
 }
 
 fn creation(facts: [Fact], id: SeriesId) -> NewSeries? {

@@ -1,6 +1,7 @@
 // Which changes a device refuses from its own user. An edit from another device is never refused,
 // since it made sense where it was made, and every device has to end up with the same edits.
 import ./calendar { Calendar, Change }
+import ./endings { Ending }
 import ./exceptions { Action }
 import ./pattern { Day }
 import ./series { Series }
@@ -17,16 +18,25 @@ pub table Refusal    | message: Str {
 
 pub fn refusal(known: Calendar, author: Str, change: Change) -> Refusal? {
   match change {
-    :create(new) => if known.named(new.name).is_empty() { none } else { :name_taken }
+    :create(new) if not known.named(new.name).is_empty() => :name_taken
+    :create(new) => ending_refusal(new.first_day, new.ending)
     :revise(id, revision) => {
       one = known.series.get(id) else return :unknown_series
       if revision.from is some(from) and from < one.first_day { :before_start } else { none }
+    }
+    :end(id, ending) => {
+      one = known.series.get(id) else return :unknown_series
+      ending_refusal(one.first_day, ending)
     }
     :occurrence(id, day, action) => {
       one = known.series.get(id) else return :unknown_series
       action_refusal(one, author, day, action)
     }
   }
+}
+
+fn ending_refusal(first_day: Day, ending: Ending) -> Refusal? {
+  if ending is :on(last) and last < first_day { :before_start } else { none }
 }
 
 fn action_refusal(one: Series, author: Str, day: Day, action: Action) -> Refusal? {

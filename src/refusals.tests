@@ -43,6 +43,14 @@ test "a split needs a series that has started" {
   expect refusal(Calendar(), "bob", :occurrence(standup, jan(4), :cancel)) == :unknown_series
 }
 
+test "a series can end on its first day, but not before" {
+  (day, wanted) = each((3, some(Refusal.before_start)), (4, none))
+  ending: Ending = :on(jan(day))
+  expect refusal(sample(), "bob", :end(standup, ending)) == wanted
+  expect refusal(Calendar(), "bob", :create(NewSeries { ..creation, ending })) == wanted
+  expect refusal(Calendar(), "bob", :end(standup, ending)) == :unknown_series
+}
+
 test "only an occurrence that takes place can be moved or canceled" {
   action = each(Action.cancel, Action.move(Slot { day: jan(1), minute: 0 }))
   expect refusal_on(4, action) is none

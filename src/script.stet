@@ -1,5 +1,6 @@
 // Parses the scripts that drive a simulation. README.md has the language.
 import ./calendar { NewSeries }
+import ./endings { Ending }
 import ./exceptions { Action, Minute, Slot }
 import ./network { Delay, Faults, Percent, max_delay }
 import ./pattern { Day }
@@ -12,6 +13,7 @@ pub data SeriesName { creator: Text? = none, name: Text }
 pub type DeviceCommand =
   | create(NewSeries)
   | revise(SeriesName, Revision)
+  | end(SeriesName, Ending)
   | occurrence(SeriesName, original: Day, Action)
   | set_online(Bool)
   | crash
@@ -110,6 +112,8 @@ type Verb =
   | create
   | change
   | split
+  | end
+  | delete
   | move
   | cancel
   | restore
@@ -130,6 +134,8 @@ fn device_command(edit words: Words) -> DeviceCommand {
       from = words.day()
       :revise(series, revision(edit words, from))
     }
+    :end => :end(series_name(edit words), ending(edit words))
+    :delete => :end(series_name(edit words), :deleted)
     :move => :occurrence(series_name(edit words), words.day(), :move(destination(edit words)))
     :cancel => :occurrence(series_name(edit words), words.day(), :cancel)
     :restore => :occurrence(series_name(edit words), words.day(), :restore)
@@ -146,7 +152,15 @@ fn new_series(edit words: Words) -> NewSeries {
   words.keyword("from")
   first_day = words.day()
   pattern = words.pattern() else fail words.unexpected("daily, weekly or monthly")
-  NewSeries { name, first_day, pattern, minute: required_time(edit words) }
+  minute = required_time(edit words)
+  if not words.accept("ends") { return NewSeries { name, first_day, pattern, minute } }
+  NewSeries { name, first_day, pattern, minute, ending: ending(edit words) }
+}
+
+fn ending(edit words: Words) -> Ending {
+  if words.accept("on") { return :on(words.day()) }
+  if words.accept("never") { return :endless }
+  fail words.unexpected("on or never")
 }
 
 fn series_name(edit words: Words) -> SeriesName {

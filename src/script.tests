@@ -36,6 +36,23 @@ test "edits" {
     == :on(0, :occurrence(SeriesName { creator: "bob", name: "standup" }, jan(11), :cancel))
 }
 
+test "endings" {
+  (words, wanted) = each(("on 2027-01-11", Ending.on(jan(11))), ("never", Ending.endless))
+  expect parsed("ann: end standup {words}") == :on(0, :end(standup, wanted))
+  expect parsed("ann: create standup from 2027-01-04 daily at 09:00 ends {words}")
+      is :on(0, :create(new))
+    and new.ending == wanted
+  expect parsed("ann: delete standup") == :on(0, :end(standup, :deleted))
+}
+
+test "a mistake in an ending is reported" {
+  start = each("ann: end standup", "ann: create standup from 2027-01-04 daily at 09:00 ends")
+  expect complaint_at(start) == "2: expected on or never at the end of the line"
+  expect complaint_at("{start} on 2027-02-30")
+    == `2: expected a date such as 2027-01-31, but found "2027-02-30"`
+  expect complaint_at("{start} never again") == `2: expected nothing more, but found "again"`
+}
+
 test "the network and the agenda" {
   expect parsed("network delay 4 loss 1 crash 3 duplicate 2")
     == :set_faults(Faults { loss: 1, duplicate: 2, crash: 3, delay: 4 })

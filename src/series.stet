@@ -1,6 +1,7 @@
 // One repeating event: its schedule, and its exceptions, each kept under its original date.
 part lemmas/series
 
+import ./endings { End, Ending }
 import ./exceptions { Action, Exception, Minute, Slot }
 import ./pattern { Day, Pattern }
 import ./timeline { Setting, Timeline }
@@ -17,6 +18,7 @@ pub type Series {
   rhythms: Timeline<Rhythm>,
   minutes: Timeline<Minute>,
   standing: Map<Day, List<Exception>> = Map(),
+  pub readonly ends: List<End> = [],
 }
 
 // Changes the pattern, the time or both. With a `from`, it's a split, and without one it's a change
@@ -56,10 +58,23 @@ pub fn Series.new(first_day: Day, pattern: Pattern, minute: Minute) -> Series {
 
 // Whether the series has an occurrence with this original date, even a canceled or a moved one.
 pub fn Series.occurs(self, day: Day) -> Bool {
+  @gives(day) and @ends.all(end => @allows(end.ending, day))
+}
+
+// Whether the patterns give this date, whatever the endings are.
+pub fn Series.gives(self, day: Day) -> Bool {
   claim result == @rhythms.at(day).pattern.includes(@rhythms.at(day).start, day)
 
   rhythm = @rhythms.at(day)
   rhythm.pattern.includes(rhythm.start, day)
+}
+
+fn Series.allows(self, ending: Ending, day: Day) -> Bool {
+  match ending {
+    :on(last) => day <= last
+    :endless => true
+    :deleted => false
+  }
 }
 
 pub fn Series.exceptions_on(self, day: Day) -> [Exception] { @standing.get(day) else [] }
@@ -81,6 +96,10 @@ pub fn Series.revise(edit self, origin: Origin, revision: Revision) {
   }
 
   if revision.minute is some(minute) { @minutes.change(origin, from, minute) }
+}
+
+pub fn Series.end(edit self, origin: Origin, ending: Ending) {
+  endings.apply(edit @ends, origin, ending)
 }
 
 pub fn Series.edit_occurrence(edit self, origin: Origin, original: Day, action: Action) {
@@ -205,7 +224,7 @@ fn Series.candidates(self, first: Day, last: Day) -> Set<Day> {
   days
 }
 
-// These are kept, and apply again if a later pattern brings their dates back.
+// These are kept, and apply again if a later pattern or ending brings their dates back.
 pub fn Series.stranded(self) -> List<Stranded> {
   // Every exception that fits no occurrence is listed, and no other.
   claim every item: Stranded {

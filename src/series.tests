@@ -90,3 +90,32 @@ test "an exception that lost to a concurrent one is stranded too" {
   series.edit_occurrence(made_by("ann", ["ann", "bob", "cat"]), jan(11), :dismiss)
   expect series.stranded_authors() == ["bob"]
 }
+
+test "an ending goes by original dates" {
+  var series = standup()
+  series.edit_occurrence(made_by("ann"), jan(11), :move(Slot { day: jan(30), minute: ten }))
+  series.edit_occurrence(made_by("bob"), jan(18), :move(Slot { day: jan(5), minute: ten }))
+  series.end(made_by("cat"), :on(jan(each(11, 17))))
+  expect series.january() == "4@9 30@10" and series.stranded_authors() == ["bob"]
+}
+
+test "an ending replaces those that its author had seen, and the others all apply" {
+  var series = standup()
+  series.end(made_by("ann"), :deleted)
+  series.end(made_by("bob"), :on(jan(18)))
+  series.end(made_by("cat"), :endless)
+  expect series.january() == ""
+
+  series.end(made_by("dan", ["ann"]), :on(jan(25)))
+  expect series.january() == "4@9 11@9 18@9"
+}
+
+test "a split doesn't alter an ending, and shows once the series is extended" {
+  var series = standup()
+  series.end(made_by("ann"), :on(jan(11)))
+  series.revise(made_by("bob", ["ann"]), Revision { from: jan(18), pattern: tuesdays, minute: ten })
+  expect series.january() == "4@9 11@9"
+
+  series.end(made_by("cat", ["ann"]), :endless)
+  expect series.january() == "4@9 11@9 19@10 26@10"
+}

@@ -2,6 +2,7 @@
 // Whatever a device has received so far, it has to show what the model says.
 import random { Rng }
 import ./calendar { Change, NewSeries }
+import ./endings { Ending }
 import ./exceptions { Action, Slot }
 import ./helpers { jan }
 import ./model { Fact }
@@ -30,25 +31,35 @@ fn World.pattern(edit self) -> Pattern {
   Pattern { repeat, interval: @rng.between(1, 2) }
 }
 
+fn World.ending(edit self) -> Ending {
+  match @rng.below(6) {
+    0 => :deleted
+    1..=3 => :endless
+    else => :on(@day())
+  }
+}
+
 fn World.change(edit self, running: Node) -> Change {
   // Half are at one time, so that the order of an agenda's lines often comes down to a tie.
   minute = if @rng.below(2) == 0 { 9 * 60 } else { @rng.below(24 * 60) }
   known = running.calendar.series.keys()
   if known.is_empty() or @rng.below(20) == 0 {
     name = if @rng.below(2) == 0 { "standup" } else { "lunch" }
-    return :create(NewSeries { name, first_day: days[@rng.below(4)], pattern: @pattern(), minute })
+    first_day = days[@rng.below(4)]
+    return :create(NewSeries { name, first_day, pattern: @pattern(), minute, ending: @ending() })
   }
 
   id = known[@rng.below(known.size)]
   from: Day? = if @rng.below(4) == 0 { none } else { @day() }
   original = days[@rng.between(9, 12)]
-  match @rng.below(12) {
+  match @rng.below(14) {
     0 => :revise(id, Revision { from, minute })
     1 => :revise(id, Revision { from, pattern: @pattern() })
     2 => :revise(id, Revision { from, pattern: @pattern(), minute })
     3 | 4 => :occurrence(id, original, :cancel)
     5..=7 => :occurrence(id, original, :move(Slot { day: @day(), minute }))
     8 | 9 => :occurrence(id, original, :restore)
+    10 | 11 => :end(id, @ending())
     else => :occurrence(id, original, :dismiss)
   }
 }
@@ -110,7 +121,7 @@ test "devices show what the model does, and end up with every edit and the same 
   set_time_limit(120s)
   var world = World { network: Network(["ann", "bob", "cat"], seed), rng: random.stream(seed, 1) }
   world.network.faults = Faults { loss: 25, duplicate: 20, crash: 10, delay: 4 }
-  for _ in 0..150 { world.step() }
+  for _ in 0..180 { world.step() }
 
   for device in 0..3 {
     if world.network.devices[device].power is :down(_) { world.network.restart(device) }

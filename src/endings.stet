@@ -1,0 +1,18 @@
+// Where a series ends, and how its endings merge. They do so apart from its pattern and its time.
+import ./pattern { Day }
+import ./version { EditId, Origin }
+
+pub type Ending =
+  | on(Day)  // Allows the dates up to and including this one.
+  | endless
+  | deleted  // Allows no date at all.
+
+// An ending, and the edit that set it.
+pub data End { id: EditId, ending: Ending }
+
+// `standing` holds a series' endings that nothing has replaced. Concurrent ones all stay, since
+// they all apply. One that's endless rules nothing out, so it isn't kept.
+pub fn apply(edit standing: List<End>, origin: Origin, ending: Ending) {
+  standing.retain(end => not origin.seen.has(end.id))
+  if ending is not :endless { standing.push(End { id: origin.id(), ending }) }
+}
