@@ -59,3 +59,89 @@ test "a reader that goes away ends the tool with 3" with scenarios {
     expect process.wait_for_exit(1m) == 3
   })
 }
+
+fn expect_run(input: Str, expected: CommandResult) {
+  with_tool(() => { expect run_command("", input: input) == expected })
+}
+
+test "an ending strands what's past it, and reopening brings that back" with scenarios {
+  input = """
+    devices ann bob
+    ann: create standup from 2027-01-04 weekly mon at 09:00
+    wait 100
+    bob: end standup on 2027-01-17
+    ann: move standup 2027-01-18 to 2027-01-15 at 14:00
+    ann: cancel standup 2027-02-01
+    ann: split standup from 2027-01-25 weekly tue at 10:00
+    wait 100
+    agenda 2027-01-11 2027-02-07
+    ann: end standup never
+    wait 100
+    agenda 2027-01-11 2027-02-07
+    """
+  stdout = """
+    agenda from mon 2027-01-11 to sun 2027-02-07
+      ann
+        mon 2027-01-11 09:00 standup
+        stranded: mon 2027-01-18 standup, moved to fri 2027-01-15 14:00 by ann (series ended by bob)
+        stranded: mon 2027-02-01 standup, canceled by ann
+      bob
+        mon 2027-01-11 09:00 standup
+        stranded: mon 2027-01-18 standup, moved to fri 2027-01-15 14:00 by ann (series ended by bob)
+        stranded: mon 2027-02-01 standup, canceled by ann
+    agenda from mon 2027-01-11 to sun 2027-02-07
+      ann
+        mon 2027-01-11 09:00 standup
+        fri 2027-01-15 14:00 standup, moved from mon 2027-01-18 by ann
+        tue 2027-01-26 10:00 standup
+        tue 2027-02-02 10:00 standup
+        stranded: mon 2027-02-01 standup, canceled by ann
+      bob
+        mon 2027-01-11 09:00 standup
+        fri 2027-01-15 14:00 standup, moved from mon 2027-01-18 by ann
+        tue 2027-01-26 10:00 standup
+        tue 2027-02-02 10:00 standup
+        stranded: mon 2027-02-01 standup, canceled by ann
+
+    """
+  expect_run(input, CommandResult { stdout })
+}
+
+test "nothing ends before it starts, and only dismissing is allowed past the end" with scenarios {
+  input = """
+    devices ann
+    ann: create demo from 2027-01-08 weekly fri at 15:00 ends on 2027-01-07
+    ann: create demo from 2027-01-08 weekly fri at 16:00 ends never
+    ann: end demo on 2027-01-07
+    ann: cancel demo 2027-01-15
+    ann: cancel demo 2027-01-22
+    ann: end demo on 2027-01-08
+    ann: restore demo 2027-01-15
+    ann: move demo 2027-01-29 to 2027-01-07 at 09:00
+    ann: dismiss demo 2027-01-22
+    agenda 2027-01-01 2027-01-31
+    ann: end demo on 2027-01-29
+    agenda 2027-01-01 2027-02-28
+    """
+  stdout = """
+    agenda from fri 2027-01-01 to sun 2027-01-31
+      ann
+        fri 2027-01-08 16:00 demo
+        stranded: fri 2027-01-15 demo, canceled by ann (series ended by ann)
+    agenda from fri 2027-01-01 to sun 2027-02-28
+      ann
+        fri 2027-01-08 16:00 demo
+        fri 2027-01-15 16:00 demo, canceled by ann
+        fri 2027-01-22 16:00 demo
+        fri 2027-01-29 16:00 demo
+
+    """
+  stderr = """
+    recur: line 2: refused: the series starts after that date
+    recur: line 4: refused: the series starts after that date
+    recur: line 8: refused: no occurrence has that original date
+    recur: line 9: refused: no occurrence has that original date
+
+    """
+  expect_run(input, CommandResult { exit_code: 1, stdout, stderr })
+}

@@ -132,10 +132,11 @@ pub fn view(facts: [Fact], days: [Day]) -> View {
     for original in days {
       all = standing(facts, id, original)
       if not occurs(facts, id, new, original) {
+        causes = if is_given(facts, id, new, original) { enders(facts, id, original) } else { [] }
         for exception in all {
           shown.stranded.add(StrandedEntry {
             series: id,
-            stranded: Stranded { original, exception },
+            stranded: Stranded { original, exception, ended_by: causes.sorted().first() },
           })
         }
 
@@ -187,10 +188,11 @@ pub fn lines(facts: [Fact], days: [Day], first: Day, last: Day) -> List<Text> {
 
   var left = List<((Day, Text, Text, Text), Text)>()
   for StrandedEntry { series, stranded } in shown.stranded {
-    Stranded { original, exception } = stranded
+    Stranded { original, exception, ended_by } = stranded
     what = if exception.effect is :moved(slot) { "moved to {slot_text(slot)}" } else { "canceled" }
     author = exception.id.author
-    line = "stranded: {date_text(original)} {label(facts, series)}, {what} by {author}"
+    why = if ended_by is some(ender) { " (series ended by {ender})" } else { "" }
+    line = "stranded: {date_text(original)} {label(facts, series)}, {what} by {author}{why}"
     left.push(((original, series.name, series.creator, author), line))
   }
 

@@ -81,14 +81,19 @@ fn occurrence_line(label: Str, shown: Occurrence) -> Text {
 
 fn stranded_line(label: Str, item: Stranded) -> Text {
   claim result.starts_with("stranded: {day_text(item.original)} {label}, ")
-  claim result.ends_with(" by {item.exception.id.author}")
+  claim match item.ended_by {
+    none => result.ends_with(" by {item.exception.id.author}")
+    some(ender) => result.ends_with(" by {item.exception.id.author} (series ended by {ender})")
+  }
 
   effect = match item.exception.effect {
     :canceled => "canceled"
     :moved(slot) => "moved to {slot_text(slot)}"
   }
 
-  "stranded: {day_text(item.original)} {label}, {effect} by {item.exception.id.author}"
+  line = "stranded: {day_text(item.original)} {label}, {effect} by {item.exception.id.author}"
+  ender = item.ended_by else return line
+  "{line} (series ended by {ender})"
 }
 
 pub fn day_text(day: Day) -> Text {

@@ -29,7 +29,7 @@ pub data Revision { from: Day? = none, pattern: Pattern? = none, minute: Minute?
 pub data Occurrence { original: Day, slot: Slot, exception: Exception? }
 
 // An exception whose original date no longer has an occurrence.
-pub data Stranded { original: Day, exception: Exception }
+pub data Stranded { original: Day, exception: Exception, ended_by: Text? = none }
 
 pub spec fn Series.began_with(self, first_day: Day, pattern: Pattern, minute: Minute) -> Bool {
   @first_day == first_day
@@ -67,6 +67,13 @@ pub fn Series.gives(self, day: Day) -> Bool {
 
   rhythm = @rhythms.at(day)
   rhythm.pattern.includes(rhythm.start, day)
+}
+
+// Who ended the series before this date, if the patterns give it. Of several, it's the first by
+// name.
+pub fn Series.ended_by(self, day: Day) -> Text? {
+  if not @gives(day) { return none }
+  @ends.filter(end => not @allows(end.ending, day)).min_by(end => end.id.author[..])?.id.author
 }
 
 fn Series.allows(self, ending: Ending, day: Day) -> Bool {
@@ -260,7 +267,8 @@ pub fn Series.stranded(self) -> List<Stranded> {
     }
 
     if @occurs(original) { continue }
-    listed.append(standing.map(exception => Stranded { original, exception }))
+    ended_by = @ended_by(original)
+    listed.append(standing.map(exception => Stranded { original, exception, ended_by }))
   }
 
   listed

@@ -119,3 +119,13 @@ test "a split doesn't alter an ending, and shows once the series is extended" {
   series.end(made_by("cat", ["ann"]), :endless)
   expect series.january() == "4@9 11@9 19@10 26@10"
 }
+
+test "a stranded exception names the first author whose ending rules out its date" {
+  var series = standup()
+  for day in [11, 18, 25] { series.edit_occurrence(made_by("dan"), jan(day), :cancel) }
+  series.end(made_by("cat"), :deleted)
+  series.end(made_by("bob"), :on(jan(11)))
+  series.revise(made_by("ann"), Revision { from: jan(25), pattern: tuesdays })
+  expect series.stranded().map(item => item.ended_by else "the pattern")
+    == ["cat", "bob", "the pattern"]
+}
