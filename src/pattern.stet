@@ -34,6 +34,78 @@ pub fn Pattern.includes(self, start: Day, day: Day) -> Bool {
   }
 }
 
+// How many dates it gives before `day`. It doesn't walk through them, so any day is quick.
+pub fn Pattern.count_before(self, start: Day, day: Day) -> Int {
+  if day <= start { return 0 }
+
+  // Each counts whole weeks or months, and then allows for those that `day` and `start` are in.
+  match @repeat {
+    :daily => (day - start).ceil_div(@interval)
+    :weekly(weekdays) => {
+      weeks = week(day) - week(start)
+      weeks.ceil_div(@interval) * weekdays_before(weekdays, 7)
+        + (if weeks % @interval == 0 { weekdays_before(weekdays, Int(weekday(day))) } else { 0 })
+        - weekdays_before(weekdays, Int(weekday(start)))
+    }
+    :monthly(day_of_month) => {
+      months = month(day) - month(start)
+      months_with(day_of_month, month(start), months, @interval)
+        + Int(months % @interval == 0 and day_of_month < time.Date.from_day_number(day).day)
+        - Int(day_of_month < time.Date.from_day_number(start).day)
+    }
+  }
+}
+
+// How many of them are among a week's first `days` days.
+fn weekdays_before(weekdays: [Weekday], days: Int) -> Int {
+  Weekday.all[..days].count(one => weekdays.has(one))
+}
+
+// Months' lengths repeat every four years, but for the leap days that three centuries in four skip.
+const months_in_cycle = 48
+const months_in_century = 1200
+const february = 2
+
+// Of every `interval`th month among the `months` from `first` on, how many have that day.
+fn months_with(day_of_month: time.Day, first: Size, months: Size, interval: Interval) -> Int {
+  chosen = months.ceil_div(interval)
+  if day_of_month <= 28 { return chosen }
+
+  step = interval % months_in_cycle
+  chosen / months_in_cycle * usually_with(day_of_month, first, step, months_in_cycle)
+    + usually_with(day_of_month, first, step, chosen % months_in_cycle)
+    - if day_of_month == 29 { skipped_leap_days(first, months, interval) } else { 0 }
+}
+
+// Of `count` months that are `step` apart, how many have that day if no leap day is skipped.
+fn usually_with(day_of_month: time.Day, first: Size, step: Size, count: Size) -> Int {
+  var found = 0
+  for at in 0..count {
+    found += Int(day_of_month <= usual_length(first + at * step))
+  }
+
+  found
+}
+
+fn usual_length(number: Int) -> Int {
+  match number % 12 {
+    2 => if number % months_in_cycle == february { 29 } else { 28 }
+    4 | 6 | 9 | 11 => 30
+    else => 31
+  }
+}
+
+// Of every `interval`th month among the `months` from `first` on, how many skip their leap day.
+fn skipped_leap_days(first: Size, months: Size, interval: Interval) -> Int {
+  var found = 0
+  for century in 0..100 {
+    passed = century * months_in_century + february - first
+    found += Int(century % 4 != 0 and 0 <= passed < months and passed % interval == 0)
+  }
+
+  found
+}
+
 // These two say what a pattern means by std's calendar, and don't use the arithmetic below.
 spec fn Repeat.names(self, day: Day) -> Bool {
   date = time.Date.from_day_number(day)

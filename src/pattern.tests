@@ -55,6 +55,42 @@ test "the longest interval meets once" {
   expect pattern.includes(start, start) and not pattern.includes(start, date("9999-12-31"))
 }
 
+// The count is right on each of that many days, from just before the start on.
+fn expect_counts(pattern: Pattern, start: Day, days: Int) {
+  var count = 0
+  for day in max(start - 3, date("0000-01-01"))..=min(start + days, date("9999-12-31")) {
+    expect pattern.count_before(start, day) == count
+    if pattern.includes(start, day) { count += 1 }
+  }
+}
+
+test "counting dates agrees with walking through them" {
+  repeat = each(
+    Repeat.daily,
+    Repeat.weekly([:sun, :mon, :sun]),
+    Repeat.weekly([:thu]),
+    Repeat.monthly(1),
+    Repeat.monthly(28),
+    Repeat.monthly(29),
+    Repeat.monthly(30),
+    Repeat.monthly(31),
+  )
+  start = date(each("0000-01-01", "1969-11-30", "2099-12-31", "9999-01-29"))
+  expect_counts(Pattern { repeat, interval: each(1, 2, 7, Int.max_value()) }, start, 500)
+}
+
+test "counting the ends of months allows for leap years and centuries" {
+  day_of_month: time.Day = each(29, 30, 31)
+  pattern = Pattern { repeat: :monthly(day_of_month), interval: each(1, 5, 12, 49, 300) }
+  start = date("2000-02-01")
+  var count = 0
+  for months in 0..6000 by pattern.interval {
+    first = time.Date.from_day_number(start).plus_months(months) else panic("it's before 9999")
+    expect pattern.count_before(start, first.day_number()) == count
+    if day_of_month <= time.days_in_month(first.year, first.month) { count += 1 }
+  }
+}
+
 test "weekdays agree with the calendar's" (day: Day) {
   expect Int(weekday(day)) + 1 == time.Date.from_day_number(day).weekday()
 }
