@@ -14,7 +14,14 @@ fn Span.ends_by(self, day: Day) -> Bool { @until is some(until) and until <= day
 
 fn Span.covers(self, day: Day) -> Bool { @from <= day and not @ends_by(day) }
 
-// Spans only overlap if their authors hadn't seen each other's.
+// Where concurrent changes overlap, the one that starts later wins, so that each keeps some days.
+// If they start together, the author whose name sorts first wins.
+fn Span.beats(self, other: Span<T>) -> Bool {
+  @from > other.from or (@from == other.from and @id.author < other.id.author)
+}
+
+// Spans only overlap if their authors hadn't seen each other's. Each comes after those that it
+// beats.
 pub type Timeline<T> { pub readonly initial: T, spans: List<Span<T>> = [] }
 
 // What one edit set, and from when. It's how claims speak of a span.
@@ -64,17 +71,25 @@ pub fn Timeline.change(edit self, origin: Origin, from: Day, take value: T) {
   }
 
   @spans.retain(span => span.covers(span.from))
-  @spans.push(Span { id: origin.id(), from, until: none, value })
+  new = Span { id: origin.id(), from, until: none, value }
+  @spans.insert(@spans.partition_point(span => not span.beats(new)), new)
 }
 
-// Where concurrent changes overlap, the one that starts later wins, so that each keeps some days.
-// If they start together, the author whose name sorts first wins.
 pub fn Timeline.at<T: Copy>(self, day: Day) -> T {
   claim @allows(result, day)
 
-  covering = @spans.filter(span => span.covers(day))
-  prove every span in covering { @offers(span.setting(), day) }
+  @stretch_from(day).value
+}
 
-  winner = covering.min_by(span => (-span.from, span.id.author[..])) else return @initial
-  winner.value
+// A day's value, and the first day after it that may have another.
+pub data Stretch<T> { value: T, until: Day? }
+
+pub fn Timeline.stretch_from<T: Copy>(self, day: Day) -> Stretch<T> {
+  begun = @spans.partition_point(span => span.from <= day)
+  next = @spans.get(begun)?.from
+  winner = @spans[..begun].last_where(span => span.covers(day))
+    else return Stretch { value: @initial, until: next }
+
+  until = if next is some(from) and not winner.ends_by(from) { next } else { winner.until }
+  Stretch { value: winner.value, until }
 }

@@ -38,3 +38,11 @@ test "a change that was replaced doesn't hide one that wasn't" {
   expect letters([anns(6), bobs(4), cats]) == ".cccbbbb"
   expect letters([anns(6), cats, bobs(4)]) == ".cccbbbb"
 }
+
+test "a stretch lasts until the next change begins" {
+  var timeline = Timeline.new<Char>('.')
+  for change in [anns(5), bobs(2)] { timeline.change(change.origin, change.from, change.letter) }
+  expect timeline.stretch_from(1) == Stretch { value: '.', until: 2 }
+  expect timeline.stretch_from(2) == Stretch { value: 'b', until: 5 }
+  expect timeline.stretch_from(9) == Stretch { value: 'a', until: none }
+}
