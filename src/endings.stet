@@ -2,8 +2,11 @@
 import ./pattern { Day }
 import ./version { EditId, Origin }
 
+pub type Count = Int where 1 <= it <= 10_000
+
 pub type Ending =
-  | on(Day)  // Allows the dates up to and including this one.
+  | on(Day)       // Allows the dates up to and including this one.
+  | after(Count)  // Allows the first so many dates that the patterns give.
   | endless
   | deleted  // Allows no date at all.
 

@@ -145,3 +145,199 @@ test "nothing ends before it starts, and only dismissing is allowed past the end
     """
   expect_run(input, CommandResult { exit_code: 1, stdout, stderr })
 }
+
+test "a series can be created with an ending, which outlasts a crash" with scenarios {
+  input = """
+    devices ann
+    ann: create course from 2027-01-04 weekly mon at 18:00 ends after 3
+    ann: create audit from 2027-01-05 weekly tue at 10:00 ends on 2027-01-12
+    ann: create rent from 2027-01-01 monthly 31 at 08:00 ends after 2
+    ann: cancel course 2027-01-11
+    ann: move audit 2027-01-12 to 2027-01-20 at 11:00
+    ann: crash
+    ann: restart
+    agenda 2027-01-01 2027-12-31
+    """
+  stdout = """
+    agenda from fri 2027-01-01 to fri 2027-12-31
+      ann
+        mon 2027-01-04 18:00 course
+        tue 2027-01-05 10:00 audit
+        mon 2027-01-11 18:00 course, canceled by ann
+        mon 2027-01-18 18:00 course
+        wed 2027-01-20 11:00 audit, moved from tue 2027-01-12 by ann
+        sun 2027-01-31 08:00 rent
+        wed 2027-03-31 08:00 rent
+
+    """
+  expect_run(input, CommandResult { stdout })
+}
+
+test "a count follows the merged patterns" with scenarios {
+  input = """
+    devices ann bob
+    ann: create course from 2027-01-04 weekly mon at 18:00 ends after 6
+    wait 100
+    bob: cancel course 2027-02-08
+    ann: split course from 2027-01-18 weekly mon,thu
+    wait 100
+    agenda 2027-01-01 2027-03-31
+    bob: change course weekly mon
+    wait 100
+    agenda 2027-01-25 2027-03-31
+    """
+  stdout = """
+    agenda from fri 2027-01-01 to wed 2027-03-31
+      ann
+        mon 2027-01-04 18:00 course
+        mon 2027-01-11 18:00 course
+        mon 2027-01-18 18:00 course
+        thu 2027-01-21 18:00 course
+        mon 2027-01-25 18:00 course
+        thu 2027-01-28 18:00 course
+        stranded: mon 2027-02-08 course, canceled by bob (series ended by ann)
+      bob
+        mon 2027-01-04 18:00 course
+        mon 2027-01-11 18:00 course
+        mon 2027-01-18 18:00 course
+        thu 2027-01-21 18:00 course
+        mon 2027-01-25 18:00 course
+        thu 2027-01-28 18:00 course
+        stranded: mon 2027-02-08 course, canceled by bob (series ended by ann)
+    agenda from mon 2027-01-25 to wed 2027-03-31
+      ann
+        mon 2027-01-25 18:00 course
+        mon 2027-02-01 18:00 course
+        mon 2027-02-08 18:00 course, canceled by bob
+      bob
+        mon 2027-01-25 18:00 course
+        mon 2027-02-01 18:00 course
+        mon 2027-02-08 18:00 course, canceled by bob
+
+    """
+  expect_run(input, CommandResult { stdout })
+}
+
+test "concurrent endings all apply" with scenarios {
+  input = """
+    devices ann bob cat
+    ann: create sync from 2027-01-04 weekly mon at 09:00
+    ann: cancel sync 2027-01-25
+    ann: cancel sync 2027-02-08
+    wait 100
+    ann: end sync never
+    bob: end sync on 2027-02-01
+    cat: end sync after 3
+    wait 100
+    agenda 2027-01-18 2027-02-14
+    bob: change sync weekly mon,wed,fri every 3
+    wait 100
+    agenda 2027-01-01 2027-02-14
+    """
+  stdout = """
+    agenda from mon 2027-01-18 to sun 2027-02-14
+      ann
+        mon 2027-01-18 09:00 sync
+        stranded: mon 2027-01-25 sync, canceled by ann (series ended by cat)
+        stranded: mon 2027-02-08 sync, canceled by ann (series ended by bob)
+      bob
+        mon 2027-01-18 09:00 sync
+        stranded: mon 2027-01-25 sync, canceled by ann (series ended by cat)
+        stranded: mon 2027-02-08 sync, canceled by ann (series ended by bob)
+      cat
+        mon 2027-01-18 09:00 sync
+        stranded: mon 2027-01-25 sync, canceled by ann (series ended by cat)
+        stranded: mon 2027-02-08 sync, canceled by ann (series ended by bob)
+    agenda from fri 2027-01-01 to sun 2027-02-14
+      ann
+        mon 2027-01-04 09:00 sync
+        wed 2027-01-06 09:00 sync
+        fri 2027-01-08 09:00 sync
+        stranded: mon 2027-01-25 sync, canceled by ann (series ended by cat)
+        stranded: mon 2027-02-08 sync, canceled by ann
+      bob
+        mon 2027-01-04 09:00 sync
+        wed 2027-01-06 09:00 sync
+        fri 2027-01-08 09:00 sync
+        stranded: mon 2027-01-25 sync, canceled by ann (series ended by cat)
+        stranded: mon 2027-02-08 sync, canceled by ann
+      cat
+        mon 2027-01-04 09:00 sync
+        wed 2027-01-06 09:00 sync
+        fri 2027-01-08 09:00 sync
+        stranded: mon 2027-01-25 sync, canceled by ann (series ended by cat)
+        stranded: mon 2027-02-08 sync, canceled by ann
+
+    """
+  expect_run(input, CommandResult { stdout })
+}
+
+test "a deleted series keeps its name, and can be brought back" with scenarios {
+  input = """
+    devices ann bob
+    ann: create lunch from 2027-01-04 daily at 12:00
+    wait 100
+    ann: delete lunch
+    bob: change lunch at 12:30
+    bob: move lunch 2027-01-05 to 2027-01-05 at 13:00
+    wait 100
+    agenda 2027-01-04 2027-01-10
+    ann: create lunch from 2027-02-01 daily at 12:00
+    bob: end lunch after 2
+    wait 100
+    agenda 2027-01-04 2027-02-28
+    """
+  stdout = """
+    agenda from mon 2027-01-04 to sun 2027-01-10
+      ann
+        nothing scheduled
+        stranded: tue 2027-01-05 lunch, moved to tue 2027-01-05 13:00 by bob (series ended by ann)
+      bob
+        nothing scheduled
+        stranded: tue 2027-01-05 lunch, moved to tue 2027-01-05 13:00 by bob (series ended by ann)
+    agenda from mon 2027-01-04 to sun 2027-02-28
+      ann
+        mon 2027-01-04 12:30 lunch
+        tue 2027-01-05 13:00 lunch, moved from tue 2027-01-05 by bob
+      bob
+        mon 2027-01-04 12:30 lunch
+        tue 2027-01-05 13:00 lunch, moved from tue 2027-01-05 by bob
+
+    """
+  stderr = """
+    recur: line 9: refused: there's already a series with that name
+
+    """
+  expect_run(input, CommandResult { exit_code: 1, stdout, stderr })
+}
+
+test "a series can end after 10000" with scenarios {
+  input = """
+    devices ann
+    ann: create pills from 2027-01-01 daily at 08:00 ends after 10000
+    agenda 2054-05-16 2054-05-25
+    """
+  stdout = """
+    agenda from sat 2054-05-16 to mon 2054-05-25
+      ann
+        sat 2054-05-16 08:00 pills
+        sun 2054-05-17 08:00 pills
+        mon 2054-05-18 08:00 pills
+
+    """
+  expect_run(input, CommandResult { stdout })
+}
+
+test "a script with a count of 0 can't be read" with scenarios {
+  input = """
+    devices ann
+    ann: create course from 2027-01-04 weekly mon at 18:00
+    agenda 2027-01-04 2027-01-10
+    ann: end course after 0
+    """
+  stderr = """
+    recur: line 4: expected a number from 1 to 10000, but found "0"
+
+    """
+  expect_run(input, CommandResult { exit_code: 2, stderr })
+}

@@ -73,14 +73,25 @@ fn ending_of(fact: Fact, id: SeriesId) -> Ending? {
   }
 }
 
+// The first `count` dates that the patterns give, or as many of them as come by `last`.
+fn first_dates(facts: [Fact], id: SeriesId, new: NewSeries, count: Int, last: Day) -> List<Day> {
+  var dates = List<Day>()
+  for day in new.first_day..last + 1 {
+    if dates.size < count and is_given(facts, id, new, day) { dates.push(day) }
+  }
+
+  dates
+}
+
 // The authors of the endings that rule out a day, and that no later ending replaced.
-fn enders(facts: [Fact], id: SeriesId, day: Day) -> List<Text> {
+fn enders(facts: [Fact], id: SeriesId, new: NewSeries, day: Day) -> List<Text> {
   var authors = List<Text>()
   for fact in facts {
     ending = ending_of(fact, id) else continue
     if facts.any(later => ending_of(later, id) is not none and later.seen.has(fact.id)) { continue }
     is_past = match ending {
       :on(last) => day > last
+      :after(count) => not first_dates(facts, id, new, count, day).has(day)
       :endless => false
       :deleted => true
     }
@@ -92,7 +103,7 @@ fn enders(facts: [Fact], id: SeriesId, day: Day) -> List<Text> {
 }
 
 fn occurs(facts: [Fact], id: SeriesId, new: NewSeries, day: Day) -> Bool {
-  is_given(facts, id, new, day) and enders(facts, id, day).is_empty()
+  is_given(facts, id, new, day) and enders(facts, id, new, day).is_empty()
 }
 
 // The exceptions on a day that no later edit undid, in order of author.
@@ -132,7 +143,12 @@ pub fn view(facts: [Fact], days: [Day]) -> View {
     for original in days {
       all = standing(facts, id, original)
       if not occurs(facts, id, new, original) {
-        causes = if is_given(facts, id, new, original) { enders(facts, id, original) } else { [] }
+        causes = if is_given(facts, id, new, original) {
+          enders(facts, id, new, original)
+        } else {
+          []
+        }
+
         for exception in all {
           shown.stranded.add(StrandedEntry {
             series: id,

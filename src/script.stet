@@ -1,6 +1,6 @@
 // Parses the scripts that drive a simulation. README.md has the language.
 import ./calendar { NewSeries }
-import ./endings { Ending }
+import ./endings { Count, Ending }
 import ./exceptions { Action, Minute, Slot }
 import ./network { Delay, Faults, Percent, max_delay }
 import ./pattern { Day }
@@ -160,7 +160,8 @@ fn new_series(edit words: Words) -> NewSeries {
 fn ending(edit words: Words) -> Ending {
   if words.accept("on") { return :on(words.day()) }
   if words.accept("never") { return :endless }
-  fail words.unexpected("on or never")
+  if not words.accept("after") { fail words.unexpected("on, after or never") }
+  :after(words.next("a number from 1 to 10000", word => Count.of(try word.to_int())))
 }
 
 fn series_name(edit words: Words) -> SeriesName {

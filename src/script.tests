@@ -37,7 +37,12 @@ test "edits" {
 }
 
 test "endings" {
-  (words, wanted) = each(("on 2027-01-11", Ending.on(jan(11))), ("never", Ending.endless))
+  (words, wanted) = each(
+    ("on 2027-01-11", Ending.on(jan(11))),
+    ("after 1", Ending.after(1)),
+    ("after 10000", Ending.after(10_000)),
+    ("never", Ending.endless),
+  )
   expect parsed("ann: end standup {words}") == :on(0, :end(standup, wanted))
   expect parsed("ann: create standup from 2027-01-04 daily at 09:00 ends {words}")
       is :on(0, :create(new))
@@ -47,10 +52,14 @@ test "endings" {
 
 test "a mistake in an ending is reported" {
   start = each("ann: end standup", "ann: create standup from 2027-01-04 daily at 09:00 ends")
-  expect complaint_at(start) == "2: expected on or never at the end of the line"
+  expect complaint_at(start) == "2: expected on, after or never at the end of the line"
   expect complaint_at("{start} on 2027-02-30")
     == `2: expected a date such as 2027-01-31, but found "2027-02-30"`
   expect complaint_at("{start} never again") == `2: expected nothing more, but found "again"`
+  for count in ["0", "-1", "10001", "1.5", "ten", "99999999999999999999"] {
+    expect complaint_at("{start} after {count}")
+      == "2: expected a number from 1 to 10000, but found \"{count}\""
+  }
 }
 
 test "the network and the agenda" {

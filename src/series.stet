@@ -1,6 +1,7 @@
 // One repeating event: its schedule, and its exceptions, each kept under its original date.
 part lemmas/series
 
+import ./counter { Counter }
 import ./endings { End, Ending }
 import ./exceptions { Action, Exception, Minute, Slot }
 import ./pattern { Day, Pattern }
@@ -9,6 +10,9 @@ import ./version { Origin }
 
 // A pattern, and the day from which it counts.
 pub data Rhythm { pattern: Pattern, start: Day }
+
+pub fn Rhythm.includes(self, day: Day) -> Bool { @pattern.includes(@start, day) }
+pub fn Rhythm.count_before(self, day: Day) -> Int { @pattern.count_before(@start, day) }
 
 // What's on either of a series' timelines, so that one claim can cover both.
 pub type Value = rhythm(Rhythm) | minute(Minute)
@@ -19,6 +23,8 @@ pub type Series {
   minutes: Timeline<Minute>,
   standing: Map<Day, List<Exception>> = Map(),
   pub readonly ends: List<End> = [],
+  // It's made for the first `after`, so that no other series pays for it.
+  counter: Counter? = none,
 }
 
 // Changes the pattern, the time or both. With a `from`, it's a split, and without one it's a change
@@ -65,8 +71,7 @@ pub fn Series.occurs(self, day: Day) -> Bool {
 pub fn Series.gives(self, day: Day) -> Bool {
   claim result == @rhythms.at(day).pattern.includes(@rhythms.at(day).start, day)
 
-  rhythm = @rhythms.at(day)
-  rhythm.pattern.includes(rhythm.start, day)
+  @rhythms.at(day).includes(day)
 }
 
 // Who ended the series before this date, if the patterns give it. Of several, it's the first by
@@ -79,6 +84,10 @@ pub fn Series.ended_by(self, day: Day) -> Text? {
 fn Series.allows(self, ending: Ending, day: Day) -> Bool {
   match ending {
     :on(last) => day <= last
+    :after(count) => {
+      some(kept) = @counter else panic("a series that ends after a count has a counter")
+      kept.dates_before(@rhythms, day) < count
+    }
     :endless => true
     :deleted => false
   }
@@ -100,12 +109,14 @@ pub fn Series.revise(edit self, origin: Origin, revision: Revision) {
   from = revision.from else @first_day
   if revision.pattern is some(pattern) {
     @rhythms.change(origin, from, Rhythm { pattern, start: from })
+    if edit @counter is some(kept) { kept.recount(@rhythms, from) }
   }
 
   if revision.minute is some(minute) { @minutes.change(origin, from, minute) }
 }
 
 pub fn Series.end(edit self, origin: Origin, ending: Ending) {
+  if ending is :after(_) and @counter is none { @counter = Counter(@rhythms) }
   endings.apply(edit @ends, origin, ending)
 }
 

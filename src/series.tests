@@ -1,4 +1,4 @@
-import ./helpers { jan, made_by }
+import ./helpers { date, jan, made_by }
 
 const nine = 9 * 60
 const ten = 10 * 60
@@ -128,4 +128,25 @@ test "a stranded exception names the first author whose ending rules out its dat
   series.revise(made_by("ann"), Revision { from: jan(25), pattern: tuesdays })
   expect series.stranded().map(item => item.ended_by else "the pattern")
     == ["cat", "bob", "the pattern"]
+}
+
+test "a count is the same whether it comes before or after the splits" {
+  var series = standup()
+  splits = [("ann", 19, tuesdays), ("bob", 10, Pattern { repeat: :daily, interval: 4 })]
+  position = each(0..=2)
+  for at, (author, day, pattern) in splits {
+    if at == position { series.end(made_by("cat"), :after(5)) }
+    series.revise(made_by(author), Revision { from: jan(day), pattern })
+  }
+
+  if position == 2 { series.end(made_by("cat"), :after(5)) }
+  expect series.january() == "4@9 10@9 14@9 18@9 19@9"
+}
+
+test "a count works at both ends of the calendar, and if the patterns give fewer dates" {
+  (first, wanted) = each((date("0000-01-01"), 3), (date("9999-12-30"), 2))
+  var series = Series(first, tuesdays, nine)
+  series.end(made_by("ann"), :after(3))
+  series.revise(made_by("bob"), Revision { pattern: Pattern { repeat: :daily } })
+  expect series.agenda(first, min(first + 30, date("9999-12-31"))).size == wanted
 }

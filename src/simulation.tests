@@ -32,9 +32,10 @@ fn World.pattern(edit self) -> Pattern {
 }
 
 fn World.ending(edit self) -> Ending {
-  match @rng.below(6) {
+  match @rng.below(8) {
     0 => :deleted
     1..=3 => :endless
+    4 | 5 => :after(@rng.between(1, 12))
     else => :on(@day())
   }
 }
