@@ -218,6 +218,8 @@ test "an edit's work doesn't grow with the number of other series" {
       "ann: cancel NAME 2027-01-04\nann: change NAME weekly tue\nann: dismiss NAME 2027-01-04",
       false,
     ),
+    ("ann: end NAME after 10000", false),
+    ("ann: delete NAME", false),
     ("ann: cancel unknown-NAME 2027-01-04", true),
     ("ann: cancel NAME 2027-01-04\nsettle", false),
   )
@@ -232,4 +234,29 @@ test "an edit's work doesn't grow with the number of other series" {
   })
 
   expect refusals == if is_refused { 200 } else { 0 }
+}
+
+// These fit in the same 5 ms as the edits above. They wouldn't if one walked through 10,000 dates.
+test "an edit's work doesn't grow with its series' count" {
+  set_time_limit(120s)
+  repeat = each("daily", "weekly fri", "monthly 29", "monthly 31 every 12")
+  lines = each(
+    "ann: create new-NAME from 2027-01-29 PATTERN at 09:00 ends after 10000",
+    "ann: end NAME after 9999",
+    "ann: change NAME PATTERN",
+    "ann: split NAME from 2050-01-01 PATTERN",
+    "ann: cancel NAME 2049-01-29",
+  )
+
+  var counted = Network(["ann", "bob"], 1)
+  creation = "ann: create NAME from 2027-01-29 {repeat} at 09:00 ends after 10000"
+  expect run_for_series(edit counted, creation, 200) == 0
+
+  refusals = tasks.isolated(limits: tasks.Limits { cpu: :total(5ms) }, () => {
+    var world = copy counted
+    run_for_series(edit world, lines.replace("PATTERN", repeat), 200)
+  })
+
+  expect refusals
+    == if repeat == "monthly 31 every 12" and lines.contains("cancel") { 200 } else { 0 }
 }

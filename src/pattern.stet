@@ -72,7 +72,12 @@ fn months_with(day_of_month: time.Day, first: Size, months: Size, interval: Inte
   if day_of_month <= 28 { return chosen }
 
   step = interval % months_in_cycle
-  chosen / months_in_cycle * usually_with(day_of_month, first, step, months_in_cycle)
+  cycles = chosen / months_in_cycle
+  (if cycles == 0 {
+    0
+  } else {
+    cycles * usually_with(day_of_month, first, step, months_in_cycle)
+  })
     + usually_with(day_of_month, first, step, chosen % months_in_cycle)
     - if day_of_month == 29 { skipped_leap_days(first, months, interval) } else { 0 }
 }
@@ -98,7 +103,7 @@ fn usual_length(number: Int) -> Int {
 // Of every `interval`th month among the `months` from `first` on, how many skip their leap day.
 fn skipped_leap_days(first: Size, months: Size, interval: Interval) -> Int {
   var found = 0
-  for century in 0..100 {
+  for century in first / months_in_century..(first + months) / months_in_century + 1 {
     passed = century * months_in_century + february - first
     found += Int(century % 4 != 0 and 0 <= passed < months and passed % interval == 0)
   }
