@@ -1,4 +1,6 @@
 // Repeat patterns, which say on which days a series meets.
+part lemmas/pattern
+
 import time
 
 // A date, as a count of days from 1970-01-01.
@@ -34,9 +36,25 @@ pub fn Pattern.includes(self, start: Day, day: Day) -> Bool {
   }
 }
 
-// How many dates it gives before `day`. It doesn't walk through them, so any day is quick.
+// How many dates it gives before `day`, one at a time.
+pub spec fn Pattern.dates_before(self, start: Day, day: Day) -> Int {
+  decreases day - start
+
+  if day <= start {
+    0
+  } else {
+    @dates_before(start, day - 1) + Int(@includes(start, day - 1))
+  }
+}
+
+// The same count without walking through the days, so that any day is quick.
 pub fn Pattern.count_before(self, start: Day, day: Day) -> Int {
+  claim result == @dates_before(start, day)
+
   if day <= start { return 0 }
+  proof counts_days(self, start, day)
+  proof counts_weeks(self, start, day)
+  proof counts_months(self, start, day)
 
   // Each counts whole weeks or months, and then allows for those that `day` and `start` are in.
   match @repeat {
@@ -68,24 +86,32 @@ const february = 2
 
 // Of every `interval`th month among the `months` from `first` on, how many have that day.
 fn months_with(day_of_month: time.Day, first: Size, months: Size, interval: Interval) -> Int {
+  require first >= 1
+  claim result == long_months(day_of_month, first, months, interval)
+
+  proof allows_for_centuries(day_of_month, first, months, interval)
   chosen = months.ceil_div(interval)
   if day_of_month <= 28 { return chosen }
 
   step = interval % months_in_cycle
-  cycles = chosen / months_in_cycle
-  (if cycles == 0 {
-    0
-  } else {
-    cycles * usually_with(day_of_month, first, step, months_in_cycle)
-  })
-    + usually_with(day_of_month, first, step, chosen % months_in_cycle)
-    - if day_of_month == 29 { skipped_leap_days(first, months, interval) } else { 0 }
+  proof repeats_in_cycles(day_of_month, first, step, chosen)
+  var found = usually_with(day_of_month, first, step, chosen % months_in_cycle)
+  if chosen >= months_in_cycle {
+    found += chosen / months_in_cycle * usually_with(day_of_month, first, step, months_in_cycle)
+  }
+
+  if day_of_month == 29 { found -= skipped_leap_days(first, months, interval) }
+  found
 }
 
 // Of `count` months that are `step` apart, how many have that day if no leap day is skipped.
 fn usually_with(day_of_month: time.Day, first: Size, step: Size, count: Size) -> Int {
+  claim result == usually_long(day_of_month, first, step, count)
+
   var found = 0
   for at in 0..count {
+    invariant found == usually_long(day_of_month, first, step, at)
+
     found += Int(day_of_month <= usual_length(first + at * step))
   }
 
@@ -102,8 +128,18 @@ fn usual_length(number: Int) -> Int {
 
 // Of every `interval`th month among the `months` from `first` on, how many skip their leap day.
 fn skipped_leap_days(first: Size, months: Size, interval: Interval) -> Int {
+  claim result == skipped(first, months, interval)
+
   var found = 0
   for century in first / months_in_century..(first + months) / months_in_century + 1 {
+    invariant found == skipped(first, min(century * months_in_century - first, months), interval)
+
+    proof one_in_a_century(
+      first,
+      min((century + 1) * months_in_century - first, months),
+      interval,
+      century,
+    )
     passed = century * months_in_century + february - first
     found += Int(century % 4 != 0 and 0 <= passed < months and passed % interval == 0)
   }
