@@ -1,5 +1,5 @@
 // All of one device's series, the edits that change them, and what an agenda shows.
-import ./endings { Ending }
+import ./endings { End, Ending }
 import ./exceptions { Action, Exception, Minute }
 import ./history
 import ./pattern { Day, Pattern }
@@ -71,6 +71,13 @@ pub fn Calendar.apply(edit self, update: Edit) {
             and not history.overrides(update, id, one.first_day, setting, day))))
   }
 
+  // An ending replaces just those that its author had seen, and no other edit alters one.
+  claim every id: SeriesId, end: End {
+    @has_end(id, end)
+      == (history.ends(update, id, end)
+        or ((old self).has_end(id, end) and not history.lifts(update, id, end)))
+  }
+
   // A series comes from the edit that creates it, and no edit removes it or changes how it began.
   claim every id: SeriesId {
     @series.has(id) == ((old @series).has(id) or id == history.series_of(update))
@@ -135,6 +142,10 @@ pub spec fn Calendar.offers(self, id: SeriesId, setting: Setting<Value>, day: Da
   @series.get(id) is some(one) and one.offers(setting, day)
 }
 
+pub spec fn Calendar.has_end(self, id: SeriesId, end: End) -> Bool {
+  @series.get(id) is some(one) and one.ends.has(end)
+}
+
 pub spec fn Calendar.occurs(self, id: SeriesId, day: Day) -> Bool {
   @series.get(id) is some(one) and one.occurs(day)
 }
@@ -150,7 +161,7 @@ pub spec fn Calendar.falls_in(self, id: SeriesId, original: Day, first: Day, las
 pub spec fn Calendar.strands(self, id: SeriesId, item: Stranded) -> Bool {
   @series.get(id) is some(one)
     and one.exceptions_on(item.original).has(item.exception)
-    and not one.occurs(item.original)
+    and one.is_stranding(item)
 }
 
 pub spec fn Calendar.shows(self, entry: Entry) -> Bool {
@@ -176,6 +187,12 @@ pub fn Calendar.agenda(self, first: Day, last: Day) -> List<Entry> {
   claim every entry in result {
     (entry.occurrence.exception?.effect == :canceled)
       == @shows_canceled(entry.series, entry.occurrence.original)
+  }
+
+  // None has an original date that's past any of its series' endings.
+  claim every entry in result {
+    @series.get(entry.series) is some(one)
+      and every end in one.ends { not one.is_past(end.ending, entry.occurrence.original) }
   }
 
   // Each is as its series has it, and no two tie, so the order doesn't depend on that of the edits.
@@ -225,10 +242,10 @@ fn entries_of(series: SeriesId, occurrences: [Occurrence]) -> List<Entry> {
 
 pub spec fn Calendar.stranded_copies(self, entry: StrandedEntry) -> Int {
   item = entry.stranded
-  if @occurs(entry.series, item.original) {
-    0
-  } else {
+  if @series.get(entry.series) is some(one) and one.is_stranding(item) {
     @copies(entry.series, item.original, item.exception)
+  } else {
+    0
   }
 }
 

@@ -4,6 +4,7 @@
 // Node's claims give a calendar's contents in terms of its log, with no mention of order. What's
 // left to show is that no choice among those contents ends in a tie.
 import ./calendar { Calendar, Entry, NewSeries, SeriesId, StrandedEntry }
+import ./endings { End }
 import ./exceptions { Exception }
 import ./history
 import ./node { Node }
@@ -74,10 +75,31 @@ proof fn same_occurrence(a: Node, b: Node, id: SeriesId, day: Day) {
   claim a.calendar.series.has(id) == b.calendar.series.has(id)
   claim a.calendar.occurs(id, day) == b.calendar.occurs(id, day)
   claim if a.calendar.series.get(id) is some(one) and b.calendar.series.get(id) is some(two) {
-    one.occurrence(day) == two.occurrence(day)
+    one.occurrence(day) == two.occurrence(day) and one.ender(day) == two.ender(day)
   }
 
   same_beginning(a, b, id)
+  if a.calendar.series.get(id) is some(one) and b.calendar.series.get(id) is some(two) {
+    prove every any_day: Day { one.is_set_like(two, any_day) } by { set_alike(a, b, id, any_day) }
+    prove every end: End { one.ends.has(end) == two.ends.has(end) } by { same_end(a, b, id, end) }
+    same_exceptions(a, b, id, day)
+
+    prove every x in one.exceptions_on(day), y in one.exceptions_on(day) {
+      if x.id == y.id { x == y }
+    } by {
+      exceptions_never_tie(a, id, day, x, y)
+    }
+
+    series.look_alike(one, two, day)
+  }
+}
+
+proof fn set_alike(a: Node, b: Node, id: SeriesId, day: Day) {
+  require has_edits_of(a, b), has_edits_of(b, a)
+  claim if a.calendar.series.get(id) is some(one) and b.calendar.series.get(id) is some(two) {
+    one.is_set_like(two, day)
+  }
+
   if a.calendar.series.get(id) is some(one) and b.calendar.series.get(id) is some(two) {
     prove every setting: Setting<Value> {
       one.offers(setting, day) == two.offers(setting, day)
@@ -90,17 +112,12 @@ proof fn same_occurrence(a: Node, b: Node, id: SeriesId, day: Day) {
     } by {
       settings_never_tie(a, id, day, x, y)
     }
-
-    same_exceptions(a, b, id, day)
-
-    prove every x in one.exceptions_on(day), y in one.exceptions_on(day) {
-      if x.id == y.id { x == y }
-    } by {
-      exceptions_never_tie(a, id, day, x, y)
-    }
-
-    series.look_alike(one, two, day)
   }
+}
+
+proof fn same_end(a: Node, b: Node, id: SeriesId, end: End) {
+  require has_edits_of(a, b), has_edits_of(b, a)
+  claim a.calendar.has_end(id, end) == b.calendar.has_end(id, end)
 }
 
 proof fn same_beginning(a: Node, b: Node, id: SeriesId) {

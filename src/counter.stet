@@ -1,30 +1,57 @@
 // Counts the dates that a series' patterns give, across all its splits, for `after N`.
 //
 // A pattern can count its own dates. So all that's kept is what to add to that, after each split.
-import ./pattern { Day }
+part lemmas/counter
+
+import ./pattern { Day, earliest }
 import ./series { Rhythm }
 import ./timeline { Timeline }
-
-const earliest: Day = -719_528  // 0000-01-01
 
 // What to add to the pattern's own count, from that day until the next mark's.
 data Mark { from: Day, offset: Int }
 
 pub type Counter { marks: List<Mark> = [] }
+  claim every j in 0..@marks.size, i in 0..j { @marks[i].from < @marks[j].from }
+
+// How many dates the patterns give before that day, one at a time.
+pub spec fn given_before(rhythms: Timeline<Rhythm>, day: Int) -> Int {
+  decreases day - earliest
+  claim 0 <= result <= max(day - earliest, 0)
+
+  if day <= earliest { return 0 }
+  given_before(rhythms, day - 1)
+    + Int(Day.of(day - 1) is some(eve) and rhythms.winner(eve).includes(eve))
+}
+
+// Whether it has the right count for that day.
+pub spec fn Counter.is_right(self, rhythms: Timeline<Rhythm>, day: Day) -> Bool {
+  rhythm = rhythms.winner(day)
+  @marks.last_where(mark => mark.from <= day) is some(mark)
+    and mark.offset + rhythm.pattern.dates_before(rhythm.start, day) == given_before(rhythms, day)
+}
 
 pub fn Counter.new(rhythms: Timeline<Rhythm>) -> Counter {
+  claim every day: Day { result.is_right(rhythms, day) }
+
   var counter = Counter {}
   counter.recount(rhythms, earliest)
   counter
 }
 
 pub fn Counter.dates_before(self, rhythms: Timeline<Rhythm>, day: Day) -> Int {
+  proved require @is_right(rhythms, day)
+  claim result == given_before(rhythms, day)
+  claim never panics
+
   mark = @marks[@marks.partition_point(mark => mark.from <= day) - 1]
   mark.offset + rhythms.at(day).count_before(day)
 }
 
 // Call this when the patterns have changed from that day on.
 pub fn Counter.recount(edit self, rhythms: Timeline<Rhythm>, from: Day) {
+  proved require every earlier: Day { earlier >= from or @is_right(rhythms, earlier) }
+  claim every any_day: Day { @is_right(rhythms, any_day) }
+
   var day = from, dates = 0
   if from > earliest {
     dates = @dates_before(rhythms, from - 1) + Int(rhythms.at(from - 1).includes(from - 1))
@@ -32,7 +59,22 @@ pub fn Counter.recount(edit self, rhythms: Timeline<Rhythm>, from: Day) {
 
   @marks.truncate(@marks.partition_point(mark => mark.from < from))
   loop {
+    invariant dates == given_before(rhythms, day)
+    invariant every mark in @marks { mark.from < day }
+    invariant every j in 0..@marks.size, i in 0..j { @marks[i].from < @marks[j].from }
+    invariant every earlier: Day { earlier >= day or @is_right(rhythms, earlier) }
+
     stretch = rhythms.stretch_from(day)
+    prove every later: Day {
+      if day <= later and not (stretch.until is some(until) and until < later) {
+        given_before(rhythms, later) - dates
+          == stretch.value.pattern.dates_before(stretch.value.start, later)
+            - stretch.value.pattern.dates_before(stretch.value.start, day)
+      }
+    } by {
+      within_stretch(rhythms, stretch.value, day, later)
+    }
+
     offset = dates - stretch.value.count_before(day)
     @marks.push(Mark { from: day, offset })
     day = stretch.until else break

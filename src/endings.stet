@@ -16,6 +16,12 @@ pub data End { id: EditId, ending: Ending }
 // `standing` holds a series' endings that nothing has replaced. Concurrent ones all stay, since
 // they all apply. One that's endless rules nothing out, so it isn't kept.
 pub fn apply(edit standing: List<End>, origin: Origin, ending: Ending) {
+  claim every end: End {
+    standing.has(end)
+      == ((end == End { id: origin.id(), ending } and ending is not :endless)
+        or ((old standing).has(end) and not origin.seen.has(end.id)))
+  }
+
   standing.retain(end => not origin.seen.has(end.id))
   if ending is not :endless { standing.push(End { id: origin.id(), ending }) }
 }

@@ -1,5 +1,6 @@
 // What edits mean, for claims. Nothing here runs, or calls the code that merges them.
 import ./calendar { Calendar, Edit, SeriesId }
+import ./endings { End }
 import ./exceptions { Exception }
 import ./pattern { Day }
 import ./series { Value }
@@ -67,6 +68,23 @@ pub spec fn overrides(
     }
 }
 
+// Whether it's the edit that gave the series that ending. `never` doesn't count as one.
+pub spec fn ends(update: Edit, id: SeriesId, end: End) -> Bool {
+  series_of(update) == id
+    and end.id == update.origin.id()
+    and end.ending is not :endless
+    and match update.change {
+      :create(new) => new.ending == end.ending
+      :end(_, ending) => ending == end.ending
+      :revise(_, _) | :occurrence(_, _, _) => false
+    }
+}
+
+// Whether the edit replaces that ending.
+pub spec fn lifts(update: Edit, id: SeriesId, end: End) -> Bool {
+  update.change is :end(target, _) and target == id and update.origin.seen.has(end.id)
+}
+
 // An exception stands if some edit made it, and none undid it.
 pub spec fn stands(log: [Frozen<Edit>], id: SeriesId, day: Day, exception: Exception) -> Bool {
   (any saved in log { makes(saved, id, day, exception) })
@@ -86,7 +104,7 @@ pub spec fn applies(
     and every saved in log { not overrides(saved, id, first_day, setting, day) }
 }
 
-// Together, these three say that a calendar is the result of just the edits in a log. The order of
+// Together, these four say that a calendar is the result of just the edits in a log. The order of
 // the log doesn't come into it.
 pub spec fn explains_series(log: [Frozen<Edit>], known: Calendar) -> Bool {
   (every saved in log { known.series.has(series_of(saved)) })
@@ -108,5 +126,14 @@ pub spec fn explains_settings(log: [Frozen<Edit>], known: Calendar) -> Bool {
 pub spec fn explains_exceptions(log: [Frozen<Edit>], known: Calendar) -> Bool {
   every id: SeriesId, day: Day, exception: Exception {
     known.copies(id, day, exception) == if stands(log, id, day, exception) { 1 } else { 0 }
+  }
+}
+
+// An ending applies if some edit set it, and none lifted it.
+pub spec fn explains_endings(log: [Frozen<Edit>], known: Calendar) -> Bool {
+  every id: SeriesId, end: End {
+    known.has_end(id, end)
+      == ((any saved in log { ends(saved, id, end) })
+        and every saved in log { not lifts(saved, id, end) })
   }
 }

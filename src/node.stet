@@ -45,6 +45,7 @@ pub type Node {
   claim history.explains_series(@log, @calendar)
   claim history.explains_settings(@log, @calendar)
   claim history.explains_exceptions(@log, @calendar)
+  claim history.explains_endings(@log, @calendar)
 
 // Whether each edit comes after all those that its author had seen.
 spec fn is_in_order(log: [Frozen<Edit>]) -> Bool {

@@ -6,6 +6,9 @@ import time
 // A date, as a count of days from 1970-01-01.
 pub type Day = time.DayNumber
 
+pub const earliest: Day = -719_528  // 0000-01-01
+pub const latest: Day = 2_932_896   // 9999-12-31
+
 pub type Weekday = mon | tue | wed | thu | fri | sat | sun
 pub type Interval = Int where it >= 1
 
@@ -50,6 +53,7 @@ pub spec fn Pattern.dates_before(self, start: Day, day: Day) -> Int {
 // The same count without walking through the days, so that any day is quick.
 pub fn Pattern.count_before(self, start: Day, day: Day) -> Int {
   claim result == @dates_before(start, day)
+  claim never panics
 
   if day <= start { return 0 }
   proof counts_days(self, start, day)
@@ -75,7 +79,9 @@ pub fn Pattern.count_before(self, start: Day, day: Day) -> Int {
 }
 
 // How many of them are among a week's first `days` days.
-fn weekdays_before(weekdays: [Weekday], days: Int) -> Int {
+fn weekdays_before(weekdays: [Weekday], days: Size) -> Int {
+  require days <= 7
+
   Weekday.all[..days].count(one => weekdays.has(one))
 }
 

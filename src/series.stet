@@ -26,6 +26,11 @@ pub type Series {
   // It's made for the first `after`, so that no other series pays for it.
   counter: Counter? = none,
 }
+  // The counter is there when it's needed, and is never stale.
+  claim every end in @ends { end.ending is not :after(_) or @counter is not none }
+  claim if @counter is some(kept) {
+    every day: Day { kept.is_right(@rhythms, day) }
+  }
 
 // Changes the pattern, the time or both. With a `from`, it's a split, and without one it's a change
 // to the whole series.
@@ -35,6 +40,7 @@ pub data Revision { from: Day? = none, pattern: Pattern? = none, minute: Minute?
 pub data Occurrence { original: Day, slot: Slot, exception: Exception? }
 
 // An exception whose original date no longer has an occurrence.
+// `ended_by` is none unless only an ending rules the date out.
 pub data Stranded { original: Day, exception: Exception, ended_by: Text? = none }
 
 pub spec fn Series.began_with(self, first_day: Day, pattern: Pattern, minute: Minute) -> Bool {
@@ -50,10 +56,38 @@ pub spec fn Series.offers(self, setting: Setting<Value>, day: Day) -> Bool {
   }
 }
 
+// Whether that date is past that ending. The count is of the dates that the patterns give.
+pub spec fn Series.is_past(self, ending: Ending, day: Day) -> Bool {
+  match ending {
+    :on(last) => day > last
+    :after(count) => counter.given_before(@rhythms, day) >= count
+    :endless => false
+    :deleted => true
+  }
+}
+
+// Whether the patterns give that date, and every ending allows it.
+pub spec fn Series.has_date(self, day: Day) -> Bool {
+  @rhythms.winner(day).includes(day) and every end in @ends { not @is_past(end.ending, day) }
+}
+
+// The first name among the authors of the endings that rule out a date which the patterns give.
+pub spec fn Series.ender(self, day: Day) -> Text? {
+  claim (result is not none) == (@rhythms.winner(day).includes(day) and not @has_date(day))
+  claim if result is some(name) {
+    (any end in @ends { end.id.author == name and @is_past(end.ending, day) })
+      and every end in @ends { name <= end.id.author or not @is_past(end.ending, day) }
+  }
+
+  if not @rhythms.winner(day).includes(day) { return none }
+  @ends.filter(end => @is_past(end.ending, day)).map(end => end.id.author).min()
+}
+
 pub fn Series.new(first_day: Day, pattern: Pattern, minute: Minute) -> Series {
   claim result.began_with(first_day, pattern, minute)
   claim every setting: Setting<Value>, day: Day { not result.offers(setting, day) }
   claim every day: Day { result.exceptions_on(day).is_empty() }
+  claim result.ends.is_empty()
 
   Series {
     first_day,
@@ -64,6 +98,9 @@ pub fn Series.new(first_day: Day, pattern: Pattern, minute: Minute) -> Series {
 
 // Whether the series has an occurrence with this original date, even a canceled or a moved one.
 pub fn Series.occurs(self, day: Day) -> Bool {
+  claim result == @has_date(day)
+  claim never panics
+
   @gives(day) and @ends.all(end => @allows(end.ending, day))
 }
 
@@ -77,11 +114,21 @@ pub fn Series.gives(self, day: Day) -> Bool {
 // Who ended the series before this date, if the patterns give it. Of several, it's the first by
 // name.
 pub fn Series.ended_by(self, day: Day) -> Text? {
+  claim result == @ender(day)
+
   if not @gives(day) { return none }
-  @ends.filter(end => not @allows(end.ending, day)).min_by(end => end.id.author[..])?.id.author
+  passed = @ends.filter(end => not @allows(end.ending, day))
+  prove every end in passed { @ends.has(end) and @is_past(end.ending, day) }
+  prove every end in @ends { passed.has(end) == @is_past(end.ending, day) }
+
+  passed.min_by(end => end.id.author[..])?.id.author
 }
 
 fn Series.allows(self, ending: Ending, day: Day) -> Bool {
+  proved require ending is not :after(_) or @counter is not none
+  claim result == not @is_past(ending, day)
+  claim never panics
+
   match ending {
     :on(last) => day <= last
     :after(count) => {
@@ -106,9 +153,20 @@ pub fn Series.revise(edit self, origin: Origin, revision: Revision) {
     every day: Day { @occurs(day) == (old self).occurs(day) }
   }
 
+  // Nor does one alter an ending.
+  claim @ends == old @ends
+
   from = revision.from else @first_day
   if revision.pattern is some(pattern) {
     @rhythms.change(origin, from, Rhythm { pattern, start: from })
+    prove every day: Day {
+      if day <= from {
+        counter.given_before(@rhythms, day) == counter.given_before(old @rhythms, day)
+      }
+    } by {
+      counter.same_count(@rhythms, old @rhythms, day)
+    }
+
     if edit @counter is some(kept) { kept.recount(@rhythms, from) }
   }
 
@@ -116,6 +174,23 @@ pub fn Series.revise(edit self, origin: Origin, revision: Revision) {
 }
 
 pub fn Series.end(edit self, origin: Origin, ending: Ending) {
+  // An occurrence that it leaves is as it was.
+  claim every day: Day {
+    if @occurs(day) and (old self).occurs(day) { @occurrence(day) == (old self).occurrence(day) }
+  }
+
+  // It replaces just the endings that its author had seen, and loses nothing else.
+  claim every end: End {
+    @ends.has(end)
+      == ((end == End { id: origin.id(), ending } and ending is not :endless)
+        or ((old @ends).has(end) and not origin.seen.has(end.id)))
+  }
+
+  claim @first_day == old @first_day
+    and identical(@rhythms, old @rhythms)
+    and identical(@minutes, old @minutes)
+    and identical(@standing, old @standing)
+
   if ending is :after(_) and @counter is none { @counter = Counter(@rhythms) }
   endings.apply(edit @ends, origin, ending)
 }
@@ -242,17 +317,21 @@ fn Series.candidates(self, first: Day, last: Day) -> Set<Day> {
   days
 }
 
+// Whether its date has no occurrence, for the reason that it gives.
+pub spec fn Series.is_stranding(self, item: Stranded) -> Bool {
+  not @occurs(item.original) and item.ended_by == @ender(item.original)
+}
+
 // These are kept, and apply again if a later pattern or ending brings their dates back.
 pub fn Series.stranded(self) -> List<Stranded> {
   // Every exception that fits no occurrence is listed, and no other.
   claim every item: Stranded {
-    result.has(item)
-      == (@exceptions_on(item.original).has(item.exception) and not @occurs(item.original))
+    result.has(item) == (@exceptions_on(item.original).has(item.exception) and @is_stranding(item))
   }
 
   claim every item: Stranded {
     result.count_of(item)
-      == if @occurs(item.original) {
+      == if not @is_stranding(item) {
         0
       } else {
         @exceptions_on(item.original).count_of(item.exception)
@@ -263,7 +342,7 @@ pub fn Series.stranded(self) -> List<Stranded> {
   for original, standing in @standing {
     invariant every item: Stranded {
       listed.count_of(item)
-        == if _rest.has(item.original) or @occurs(item.original) {
+        == if _rest.has(item.original) or not @is_stranding(item) {
           0
         } else {
           @exceptions_on(item.original).count_of(item.exception)
@@ -274,7 +353,7 @@ pub fn Series.stranded(self) -> List<Stranded> {
       listed.has(item)
         == (not _rest.has(item.original)
           and @exceptions_on(item.original).has(item.exception)
-          and not @occurs(item.original))
+          and @is_stranding(item))
     }
 
     if @occurs(original) { continue }

@@ -23,6 +23,7 @@ fn Span.beats(self, other: Span<T>) -> Bool {
 // Spans only overlap if their authors hadn't seen each other's. Each comes after those that it
 // beats.
 pub type Timeline<T> { pub readonly initial: T, spans: List<Span<T>> = [] }
+  claim every j in 0..@spans.size, i in 0..j { not @spans[i].beats(@spans[j]) }
 
 // What one edit set, and from when. It's how claims speak of a span.
 pub data Setting<T> { id: EditId, from: Day, value: T }
@@ -49,6 +50,11 @@ pub spec fn Timeline.allows(self, value: T, day: Day) -> Bool {
   }
 }
 
+// The last span that covers the day.
+pub spec fn Timeline.winner(self, day: Day) -> T {
+  @spans.last_where(span => span.covers(day))?.value else @initial
+}
+
 pub fn Timeline.new<T>(take initial: T) -> Timeline<T> {
   claim identical(result.initial, initial)
   claim every setting: Setting<T>, day: Day { not result.offers(setting, day) }
@@ -66,6 +72,10 @@ pub fn Timeline.change(edit self, origin: Origin, from: Day, take value: T) {
         or ((old self).offers(setting, day) and not (from <= day and origin.seen.has(setting.id))))
   }
 
+  claim every day: Day {
+    day >= from or identical(@winner(day), (old self).winner(day))
+  }
+
   for edit span in @spans {
     if not span.ends_by(from) and origin.seen.has(span.id) { span.until = from }
   }
@@ -77,6 +87,7 @@ pub fn Timeline.change(edit self, origin: Origin, from: Day, take value: T) {
 
 pub fn Timeline.at<T: Copy>(self, day: Day) -> T {
   claim @allows(result, day)
+  claim identical(result, @winner(day))
 
   @stretch_from(day).value
 }
@@ -85,10 +96,20 @@ pub fn Timeline.at<T: Copy>(self, day: Day) -> T {
 pub data Stretch<T> { value: T, until: Day? }
 
 pub fn Timeline.stretch_from<T: Copy>(self, day: Day) -> Stretch<T> {
+  claim @allows(result.value, day)
+  claim if result.until is some(until) { day < until }
+  claim every later: Day {
+    if day <= later and not (result.until is some(until) and until <= later) {
+      identical(@winner(later), result.value)
+    }
+  }
+
   begun = @spans.partition_point(span => span.from <= day)
   next = @spans.get(begun)?.from
   winner = @spans[..begun].last_where(span => span.covers(day))
     else return Stretch { value: @initial, until: next }
+
+  prove @offers(winner.setting(), day)
 
   until = if next is some(from) and not winner.ends_by(from) { next } else { winner.until }
   Stretch { value: winner.value, until }

@@ -59,6 +59,8 @@ spec fn length(number: Int) -> Int { time.month_length((number - 1) / 12, (numbe
 
 // What `months_with` counts, a month at a time.
 spec fn long_months(day_of_month: Int, first: Int, months: Int, interval: Interval) -> Int {
+  claim 0 <= result <= max(months, 0)
+
   if months <= 0 { return 0 }
   long_months(day_of_month, first, months - 1, interval)
     + Int((months - 1) % interval == 0 and day_of_month <= length(first + months - 1))
@@ -84,7 +86,7 @@ proof fn counts_months(pattern: Pattern, start: Day, day: Day) {
 
 // The next day is in the same month, unless this is the month's last.
 proof fn next_date(day: Day) {
-  require day < 2_932_896
+  require day < latest
   claim {
     (today, tomorrow) = (time.Date.from_day_number(day), time.Date.from_day_number(day + 1))
     if today.day < length(month(day)) {

@@ -1,4 +1,5 @@
-// The part of src/convergence.stet's proof that needs to see inside a series.
+// The part of src/convergence.stet's proof that needs to see inside a series, and two rules about
+// endings. Nothing here runs.
 part of series
 
 pub spec fn Series.began_like(self, other: Series) -> Bool {
@@ -16,14 +17,20 @@ pub spec fn Series.ties(self, x: Setting<Value>, y: Setting<Value>, day: Day) ->
     and not y.beats(x)
 }
 
-// An occurrence depends on which settings and exceptions there are, and not on their order.
+// Whether both have the same settings on that day, and none of them tie.
+pub spec fn Series.is_set_like(self, other: Series, day: Day) -> Bool {
+  (every x: Setting<Value> { @offers(x, day) == other.offers(x, day) })
+    and every x: Setting<Value>, y: Setting<Value> {
+      if @ties(x, y, day) { identical(x, y) }
+    }
+}
+
+// An occurrence depends on which settings, endings and exceptions there are, and not on their
+// order.
 pub proof fn look_alike(one: Series, two: Series, day: Day) {
   require one.began_like(two)
-  require every x: Setting<Value> { one.offers(x, day) == two.offers(x, day) }
-  require every x: Setting<Value>, y: Setting<Value> {
-    if one.ties(x, y, day) { identical(x, y) }
-  }
-
+  require every any_day: Day { one.is_set_like(two, any_day) }
+  require every x: End { one.ends.has(x) == two.ends.has(x) }
   require every x: Exception {
     one.exceptions_on(day).has(x) == two.exceptions_on(day).has(x)
   }
@@ -33,7 +40,27 @@ pub proof fn look_alike(one: Series, two: Series, day: Day) {
   }
 
   claim one.occurs(day) == two.occurs(day)
+  claim one.ender(day) == two.ender(day)
   claim one.occurrence(day) == two.occurrence(day)
+
+  // A count depends on the patterns of all the days before.
+  prove every any_day: Day {
+    identical(one.rhythms.winner(any_day), two.rhythms.winner(any_day))
+  } by {
+    same_winners(one, two, any_day)
+  }
+
+  counter.same_count(one.rhythms, two.rhythms, day)
+  same_winners(one, two, day)
+  prove every ending: Ending { one.is_past(ending, day) == two.is_past(ending, day) }
+  prove one.has_date(day) == two.has_date(day)
+  prove exceptions.winner(one.exceptions_on(day)) == exceptions.winner(two.exceptions_on(day))
+}
+
+proof fn same_winners(one: Series, two: Series, day: Day) {
+  require one.began_like(two), one.is_set_like(two, day)
+  claim identical(one.rhythms.winner(day), two.rhythms.winner(day))
+  claim one.minutes.winner(day) == two.minutes.winner(day)
 
   // Both timelines have the same settings.
   prove every x: Setting<Rhythm> { one.rhythms.offers(x, day) == two.rhythms.offers(x, day) } by {
@@ -58,10 +85,9 @@ pub proof fn look_alike(one: Series, two: Series, day: Day) {
     prove one.ties(of_minute(x), of_minute(y), day)
   }
 
-  // So the same pattern, time and exception win.
+  // So the same pattern and time win.
   timeline.agree(one.rhythms, two.rhythms, day)
   timeline.agree(one.minutes, two.minutes, day)
-  prove exceptions.winner(one.exceptions_on(day)) == exceptions.winner(two.exceptions_on(day))
 }
 
 spec fn of_rhythm(x: Setting<Rhythm>) -> Setting<Value> {
@@ -70,4 +96,26 @@ spec fn of_rhythm(x: Setting<Rhythm>) -> Setting<Value> {
 
 spec fn of_minute(x: Setting<Minute>) -> Setting<Value> {
   Setting { id: x.id, from: x.from, value: Value.minute(x.value) }
+}
+
+// A series whose only ending is `after N` has N occurrences, however it's split, unless its
+// patterns give fewer dates. With `pattern.latest + 1` for `day`, that's all the occurrences that
+// it ever has.
+pub proof fn has_its_count(one: Series, count: Int, day: Int) {
+  require one.ends.size == 1, one.ends[0].ending is :after(limit) and limit == count
+  require pattern.earliest <= day <= pattern.latest + 1
+  decreases day - pattern.earliest
+  claim range_list(pattern.earliest, day).count(n => Day.of(n) is some(date) and one.has_date(date))
+    == min(count, counter.given_before(one.rhythms, day))
+
+  if pattern.earliest < day { has_its_count(one, count, day - 1) }
+}
+
+// Lifting an ending gives back every occurrence as it was.
+pub fn end_and_reopen(edit one: Series, ender: Origin, ending: Ending, reopener: Origin) {
+  proved require one.ends.is_empty(), reopener.seen.has(ender.id())
+  claim every day: Day { one.occurrence(day) == (old one).occurrence(day) }
+
+  one.end(ender, ending)
+  one.end(reopener, :endless)
 }
