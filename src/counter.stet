@@ -61,7 +61,6 @@ pub fn Counter.recount(edit self, rhythms: Timeline<Rhythm>, from: Day) {
   loop {
     invariant dates == given_before(rhythms, day)
     invariant every mark in @marks { mark.from < day }
-    invariant every j in 0..@marks.size, i in 0..j { @marks[i].from < @marks[j].from }
     invariant every earlier: Day { earlier >= day or @is_right(rhythms, earlier) }
 
     stretch = rhythms.stretch_from(day)

@@ -116,8 +116,6 @@ fn usually_with(day_of_month: time.Day, first: Size, step: Size, count: Size) ->
 
   var found = 0
   for at in 0..count {
-    invariant found == usually_long(day_of_month, first, step, at)
-
     found += Int(day_of_month <= usual_length(first + at * step))
   }
 

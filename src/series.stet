@@ -159,6 +159,8 @@ pub fn Series.revise(edit self, origin: Origin, revision: Revision) {
   from = revision.from else @first_day
   if revision.pattern is some(pattern) {
     @rhythms.change(origin, from, Rhythm { pattern, start: from })
+
+    // The counts up to that day stand, so the counter only needs to go on from there.
     prove every day: Day {
       if day <= from {
         counter.given_before(@rhythms, day) == counter.given_before(old @rhythms, day)

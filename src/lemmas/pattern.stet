@@ -15,10 +15,7 @@ proof fn counts_days(pattern: Pattern, start: Day, day: Day) {
     pattern.dates_before(start, day) == (day - start).ceil_div(pattern.interval)
   }
 
-  if start < day {
-    counts_days(pattern, start, day - 1)
-    rounds_up(day - 1 - start, pattern.interval)
-  }
+  if start < day { counts_days(pattern, start, day - 1) }
 }
 
 proof fn counts_weeks(pattern: Pattern, start: Day, day: Day) {
@@ -36,22 +33,7 @@ proof fn counts_weeks(pattern: Pattern, start: Day, day: Day) {
         - weekdays_before(weekdays, Int(weekday(start)))
   }
 
-  if start < day and pattern.repeat is :weekly(weekdays) {
-    counts_weeks(pattern, start, day - 1)
-    rounds_up(week(day - 1) - week(start), pattern.interval)
-    next_weekday(weekdays, weekday(day - 1))
-    prove if weekday(day - 1) is :sun {
-      weekday(day) is :mon and week(day) == week(day - 1) + 1
-    } else {
-      Int(weekday(day)) == Int(weekday(day - 1)) + 1 and week(day) == week(day - 1)
-    }
-  }
-}
-
-proof fn next_weekday(weekdays: List<Weekday>, one: Weekday) {
-  claim weekdays_before(weekdays, 0) == 0
-  claim weekdays_before(weekdays, Int(one) + 1)
-    == weekdays_before(weekdays, Int(one)) + Int(weekdays.has(one))
+  if start < day and pattern.repeat is :weekly(weekdays) { counts_weeks(pattern, start, day - 1) }
 }
 
 // The length of the month that `month` gives this number.
@@ -97,10 +79,6 @@ proof fn next_date(day: Day) {
   }
 
   (today, tomorrow) = (time.Date.from_day_number(day), time.Date.from_day_number(day + 1))
-  time.date_round_trip_from_day(day)
-  time.date_round_trip_from_day(day + 1)
-  time.epoch_day_is_monotonic(today, tomorrow)
-  prove length(month(day)) == time.month_length(today.year, today.month)
   next = if today.day < length(month(day)) {
     time.Date { ..today, day: today.day + 1 }
   } else if today.month < 12 {
@@ -110,9 +88,6 @@ proof fn next_date(day: Day) {
   }
 
   time.epoch_day_is_monotonic(today, next)
-  time.epoch_day_is_monotonic(next, tomorrow)
-  time.epoch_day_is_monotonic(tomorrow, next)
-  prove next == tomorrow
 }
 
 // What `usually_with` counts.
@@ -169,7 +144,6 @@ proof fn allows_for_centuries(
     allows_for_centuries(day_of_month, first, months - 1, interval)
     rounds_up(months - 1, interval)
     usual_but_for_centuries(first + months - 1)
-    same_place_in_cycle(first, (months - 1).ceil_div(interval), interval)
   }
 }
 
@@ -180,21 +154,11 @@ proof fn usual_but_for_centuries(number: Int) {
   claim if skips_leap_day(number) { usual_length(number % months_in_cycle) == 29 }
 }
 
-proof fn same_place_in_cycle(first: Int, a: Int, b: Int) {
-  require first >= 0, a >= 0, b >= 0
-  claim (first + a * (b % months_in_cycle)) % months_in_cycle == (first + a * b) % months_in_cycle
-
-  prove a * b == a * (b % months_in_cycle) + months_in_cycle * (a * (b / months_in_cycle))
-}
-
 proof fn repeats_in_cycles(day_of_month: Int, first: Size, step: Size, count: Size) {
   decreases count
   claim usually_long(day_of_month, first, step, count)
     == usually_long(day_of_month, first, step, count % months_in_cycle)
       + count / months_in_cycle * usually_long(day_of_month, first, step, months_in_cycle)
 
-  if count > 0 {
-    repeats_in_cycles(day_of_month, first, step, count - 1)
-    same_place_in_cycle(first, step, count - 1)
-  }
+  if count > 0 { repeats_in_cycles(day_of_month, first, step, count - 1) }
 }

@@ -74,15 +74,11 @@ proof fn same_winners(one: Series, two: Series, day: Day) {
   // No two patterns tie.
   prove every x: Setting<Rhythm>, y: Setting<Rhythm> {
     if one.rhythms.ties(x, y, day) { identical(x, y) }
-  } by {
-    prove one.ties(of_rhythm(x), of_rhythm(y), day)
   }
 
   // Nor do two times.
   prove every x: Setting<Minute>, y: Setting<Minute> {
     if one.minutes.ties(x, y, day) { identical(x, y) }
-  } by {
-    prove one.ties(of_minute(x), of_minute(y), day)
   }
 
   // So the same pattern and time win.

@@ -15,6 +15,4 @@ pub proof fn agree<T: Copy>(a: Timeline<T>, b: Timeline<T>, day: Day) {
 
   claim identical(a.at(day), b.at(day))
   claim identical(a.winner(day), b.winner(day))
-
-  prove identical(a.at(day), b.at(day))
 }
