@@ -36,9 +36,11 @@ so edits by different devices with neither between them are concurrent.
 | Command | What it does |
 |-|-|
 | `devices ann bob …` | Names the devices. This comes first. |
-| `ann: create NAME from DATE PATTERN at TIME` | Makes a series. |
+| `ann: create NAME from DATE PATTERN at TIME [ends ENDING]` | Makes a series. Without an ending, it never ends. |
 | `ann: change NAME [PATTERN] [at TIME]` | Changes the whole series' pattern, time or both. |
 | `ann: split NAME from DATE [PATTERN] [at TIME]` | Does the same from that date onward. |
+| `ann: end NAME ENDING` | Shortens, extends or reopens the series. |
+| `ann: delete NAME` | Ends it with no occurrence at all. The name stays taken, and `end` brings it back. |
 | `ann: move NAME DATE to DATE at TIME` | Moves the occurrence with that original date. |
 | `ann: cancel NAME DATE` | Cancels the occurrence with that original date. |
 | `ann: restore NAME DATE` | Undoes its move or cancellation. |
@@ -54,6 +56,12 @@ A DATE is like `2027-01-31`, and a TIME like `09:30`. A PATTERN is `daily`, `wee
 `monthly 15`, and may end with an interval, as in `weekly mon every 2`. If two devices each create a
 `lunch`, those are two series, `ann/lunch` and `bob/lunch`.
 
+An ENDING is `on DATE`, `after N` or `never`, where N is from 1 to 10000. It goes by original dates,
+and `after` counts the dates that the patterns give, even canceled and moved ones. An exception past
+the end is stranded, and applies again if the series is extended:
+
+    stranded: mon 2027-02-08 course, canceled by bob (series ended by ann)
+
 It exits with 1 if a device refused a command (the rest still run), with 2 if the script or the
 options can't be read (nothing runs), and with 3 if output was lost.
 
@@ -61,15 +69,18 @@ options can't be read (nothing runs), and with 3 if output was lost.
 A split doesn't make a second series. It changes the pattern or the time from a date on, so each date
 has one pattern, one time and at most one occurrence. Exceptions are kept under their original dates.
 
-- An edit replaces only what its author had seen. The pattern and the time merge separately.
+- An edit replaces only what its author had seen. The pattern, the time and the ending merge
+  separately.
 - Where concurrent splits overlap, the one that starts later wins from its date on. A change to the
   whole series counts as a split on its first day.
 - A cancellation beats a concurrent move, and a restore that hadn't seen it.
+- Concurrent endings all apply, so an occurrence exists only if every one allows it.
 - Other ties go to the device whose name sorts first.
 
 src/node.stet has the rules that each device follows, and uses no clock, disk or network.
-src/calendar.stet, series.stet, timeline.stet and exceptions.stet merge the edits, and
-src/network.stet is the simulation. It takes saving one edit to be all or nothing.
+src/calendar.stet, series.stet, timeline.stet, endings.stet and exceptions.stet merge the edits, and
+src/counter.stet counts a series' dates for `after`. src/network.stet is the simulation. It takes
+saving one edit to be all or nothing.
 
 ## What's proved
 **Agendas**
@@ -86,6 +97,17 @@ src/network.stet is the simulation. It takes saving one edit to be all or nothin
   line names its author and its series, with the creator if the name is shared.
 - The `agenda` command prints a line for each of these entries under each running device's name,
   unless output is lost. An occurrence's line begins with its date, time and series.
+
+**Endings**
+- A date has an occurrence just if the patterns give it and every ending allows it. No agenda lists
+  one whose original date is past an ending, wherever it was moved to.
+- An ending only goes by an `end` or a `delete` whose author had seen it.
+- A series whose only ending is `after N` has exactly N occurrences, however it's split, unless its
+  patterns give fewer dates. The quick count equals a walk through the days, and is never stale.
+- An ending alters no pattern, time or exception, and the occurrences that it leaves are as they were.
+  Ending an endless series and then reopening it gives back every occurrence.
+- A stranded line says who ended the series just if the patterns give its date. It names the first of
+  the authors whose endings rule that date out.
 
 **Devices**
 - A device saves each change that it accepts, and never takes an edit twice. No message, crash or
@@ -105,7 +127,8 @@ These are about calls that return, so they don't rule out a panic, or running ou
   connected device and `settle` does end. That its faults and tallies are as the script asks.
 - That two devices never use the same id for different edits. It's only proved within one log.
 - Which changes a device refuses, and that a script's command becomes the right edit on the right
-  device.
+  device. That a count begins on the series' first day relies on earlier splits being refused.
+- That an ending doesn't slow a series down.
 - How dates and times are written, and the rest of a line's wording.
 - Reading scripts and options, running every command in turn, and the exit codes.
 
@@ -117,9 +140,13 @@ That a log is in order when it's replayed, that an edit's series exists, and tha
 creates one name twice. Any of these would stop the program.
 
 ## Speed
-100,000 cancellations on five devices take about 2 seconds, in one series or in 50,000. These are
-slower:
+100,000 cancellations on five devices take about 2 seconds, in one series or in 50,000. An ending,
+even `after 10000`, makes little difference to edits or agendas, with the one exception below. These
+are slower, at sizes that the owner doesn't need:
 - Splits of one series take quadratic time, and 10,000 take about 9 seconds.
+- Once a series has had an `after`, a new pattern recounts the splits that come after it, which only
+  remain if its author hadn't seen them. If two devices each make 3,000 interleaved splits without
+  meeting, merging them takes about 2 seconds, some 7 times as long as with no ending.
 - Each crash replays the device's whole log. With `crash 5`, 10,000 edits that are each followed by
   `settle` take about 40 seconds.
 - Devices ask again in every tick, and each late answer repeats all that they lacked. With
