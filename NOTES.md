@@ -1,13 +1,16 @@
 # Notes
 
 ## Open questions
-None.
+- Should carrying a move onto a canceled occurrence lift the cancellation? The ticket puts a carried
+  exception "in place of whatever exception" was shown, but rule 2 says that a canceled occurrence
+  stays canceled when someone moves it, and the ticket doesn't name that rule. So for now that one
+  carry is refused, as a `move` is. The stranded line stays, and the carry works after a `restore`.
 
 ## Rules that must always hold
 1. I never see an occurrence twice, however the series was split, and none goes missing.
 2. An occurrence that I canceled stays canceled when someone changes the series' time, or moves it.
 3. If a new repeat pattern strands my exception, it's listed for me, whatever dates I ask about.
-4. My exception stays on the day that I made it for, and affects no other.
+4. My exception stays on the day that I made it for, unless I carry it, and affects no other.
 5. Devices that have the same edits show the same agenda, in whatever order the edits came.
 6. An edit that my device accepted is never lost or applied twice, and reaches every device that
    stays connected, despite losses, delays and crashes.
@@ -17,6 +20,9 @@ None.
    patterns give fewer dates.
 9. An ending loses nothing. Every exception that it strands is listed for its author, and lifting it
    shows the agenda that there would have been without it.
+10. A carry is all or nothing. No device ever has one half of it without the other, whatever is lost
+    or crashes.
+11. A carry that's refused changes nothing, so my stranded line is still there.
 
 ## Other rules
 - Dates and times are as on a wall clock, with no time zones. An event has no length.
@@ -45,6 +51,10 @@ None.
   All are listed if they're stranded.
 - An exception that someone undid or replaced after seeing it is no longer an exception, and isn't
   listed. That holds even if it was stranded, by a pattern or an ending that they hadn't seen.
+- A carry replaces every exception that its device had on the second date, even one that had lost to
+  the one shown. A cancellation may be carried onto a canceled occurrence, and takes that one's place.
+- A carry takes the exception as its author's device had it. A concurrent edit to the first date, even
+  a `restore`, or one that brings that date back, doesn't stop it or alter what's carried.
 - Stranded exceptions are listed by original date, then by series, then by author. In both lists,
   series go by name, and then by creator.
 - Names sort by their bytes, in lists and in ties, so `Zoe` comes before `ann`.
@@ -64,7 +74,7 @@ None.
 - No `change` or `split` alters an ending. Both are accepted past the end, and what they set there
   shows if the series is extended.
 - Past the end, `move`, `cancel` and `restore` are refused, and exceptions are stranded. They apply
-  again if the date comes back, unless they were dismissed.
+  again if the date comes back, unless they were dismissed or carried.
 - If the patterns give a stranded exception's date, and only an ending rules it out, its line ends
   with `(series ended by NAME)`. Of several such endings' authors, that's the first by name.
 - A series with an ending, even `after 10000`, is about as quick to edit and to list as one without.
