@@ -3,7 +3,7 @@ import ./endings { End, Ending }
 import ./exceptions { Action, Exception, Minute }
 import ./history
 import ./pattern { Day, Pattern }
-import ./series { Occurrence, Revision, Series, Stranded, Value }
+import ./series { Carry, Occurrence, Revision, Series, Stranded, Value }
 import ./timeline { Setting }
 import ./version { Origin }
 
@@ -23,6 +23,7 @@ pub type Change =
   | revise(SeriesId, Revision)
   | end(SeriesId, Ending)
   | occurrence(SeriesId, original: Day, Action)
+  | carry(SeriesId, Carry)  // It's one edit, so no device can have just half of it.
 
 // What devices save and exchange.
 pub data Edit { origin: Origin, change: Change }
@@ -103,10 +104,13 @@ pub fn Calendar.apply(edit self, update: Edit) {
     @shows_canceled(id, day)
   }
 
-  // An exception stays on its date, unless the edit is to that very occurrence.
+  // An exception stays on its date, unless the edit names that very date.
   claim every id: SeriesId, day: Day, exception: Exception {
     if (old self).holds(id, day, exception) != @holds(id, day, exception) {
-      update.change is :occurrence(target, original, _) and target == id and original == day
+      (update.change is :occurrence(target, original, _) and target == id and original == day)
+        or (update.change is :carry(target, carry)
+          and target == id
+          and (carry.from == day or carry.to == day))
     }
   }
 
@@ -122,6 +126,7 @@ pub fn Calendar.apply(edit self, update: Edit) {
     :revise(id, revision) => @series[id].revise(update.origin, revision)
     :end(id, ending) => @series[id].end(update.origin, ending)
     :occurrence(id, day, action) => @series[id].edit_occurrence(update.origin, day, action)
+    :carry(id, carry) => @series[id].carry(update.origin, carry)
   }
 }
 

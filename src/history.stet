@@ -8,33 +8,35 @@ import ./timeline { Setting }
 
 // Whether it's the edit that canceled or moved that occurrence in that way.
 pub spec fn makes(update: Edit, id: SeriesId, day: Day, exception: Exception) -> Bool {
-  update.change is :occurrence(target, original, action)
-    and target == id
-    and original == day
-    and exception.id == update.origin.id()
-    and match exception.effect {
+  series_of(update) == id and exception.id == update.origin.id() and match update.change {
+    :occurrence(_, original, action) => original == day and match exception.effect {
       :canceled => action is :cancel
       :moved(slot) => action == :move(slot)
     }
+    :carry(_, carry) => carry.to == day and carry.effect == exception.effect
+    :create(_) | :revise(_, _) | :end(_, _) => false
+  }
 }
 
 // Whether the edit does away with that exception.
 pub spec fn undoes(update: Edit, id: SeriesId, day: Day, exception: Exception) -> Bool {
-  update.change is :occurrence(target, original, action)
-    and target == id
-    and original == day
-    and update.origin.seen.has(exception.id)
-    and match action {
+  is_own = update.origin.author == exception.id.author
+  series_of(update) == id and update.origin.seen.has(exception.id) and match update.change {
+    :occurrence(_, original, action) => original == day and match action {
       :cancel | :move(_) => exception.effect is :moved(_)
       :restore => true
-      :dismiss => update.origin.author == exception.id.author
+      :dismiss => is_own
     }
+    :carry(_, carry) => (carry.from == day and is_own)
+      or (carry.to == day and (carry.effect is :canceled or exception.effect is :moved(_)))
+    :create(_) | :revise(_, _) | :end(_, _) => false
+  }
 }
 
 pub spec fn series_of(update: Edit) -> SeriesId {
   match update.change {
     :create(new) => SeriesId { creator: update.origin.author, name: new.name }
-    :revise(id, _) | :end(id, _) | :occurrence(id, _, _) => id
+    :revise(id, _) | :end(id, _) | :occurrence(id, _, _) | :carry(id, _) => id
   }
 }
 
@@ -76,7 +78,7 @@ pub spec fn ends(update: Edit, id: SeriesId, end: End) -> Bool {
     and match update.change {
       :create(new) => new.ending == end.ending
       :end(_, ending) => ending == end.ending
-      :revise(_, _) | :occurrence(_, _, _) => false
+      :revise(_, _) | :occurrence(_, _, _) | :carry(_, _) => false
     }
 }
 

@@ -106,24 +106,30 @@ fn occurs(facts: [Fact], id: SeriesId, new: NewSeries, day: Day) -> Bool {
   is_given(facts, id, new, day) and enders(facts, id, new, day).is_empty()
 }
 
+// The exception that an edit puts on a day, if it puts one there.
+fn effect_of(fact: Fact, id: SeriesId, day: Day) -> Effect? {
+  match fact.change {
+    :occurrence(target, original, :cancel) if target == id and original == day => :canceled
+    :occurrence(target, original, :move(slot)) if target == id and original == day => :moved(slot)
+    :carry(target, carry) if target == id and carry.to == day => carry.effect
+    else => none
+  }
+}
+
 // The exceptions on a day that no later edit undid, in order of author.
 fn standing(facts: [Fact], id: SeriesId, day: Day) -> List<Exception> {
   var found = List<Exception>()
   for fact in facts {
-    :occurrence(target, original, action) = fact.change else continue
-    if target != id or original != day { continue }
-    effect: Effect = match action {
-      :cancel => :canceled
-      :move(slot) => :moved(slot)
-      :restore | :dismiss => continue
-    }
-
+    effect = effect_of(fact, id, day) else continue
     is_undone = facts.any(later => {
-      later.change is :occurrence(its_target, its_day, its_action)
-        and its_target == id
-        and its_day == day
-        and later.seen.has(fact.id)
-        and (its_action is not :dismiss or later.id.author == fact.id.author)
+      is_own = later.id.author == fact.id.author
+      later.seen.has(fact.id) and match later.change {
+        :occurrence(target, original, action) =>
+          target == id and original == day and (action is not :dismiss or is_own)
+        :carry(target, carry) =>
+          target == id and (carry.to == day or (carry.from == day and is_own))
+        else => false
+      }
     })
 
     if not is_undone { found.push(Exception { id: fact.id, effect }) }
@@ -232,6 +238,15 @@ pub fn accepts(facts: [Fact], author: Str, change: Change) -> Bool {
         :restore => meets and not all.is_empty()
         :dismiss => not meets and all.any(one => one.id.author == author)
       }
+    }
+    :carry(id, carry) => {
+      new = creation(facts, id) else return false
+      own = standing(facts, id, carry.from).filter(one => one.id.author == author)
+      own.map(one => one.effect) == [carry.effect]
+        and not occurs(facts, id, new, carry.from)
+        and occurs(facts, id, new, carry.to)
+        and (carry.effect is :canceled
+          or standing(facts, id, carry.to).all(one => one.effect is :moved(_)))
     }
   }
 }

@@ -4,7 +4,7 @@ import ./calendar { Calendar, Change }
 import ./endings { Ending }
 import ./exceptions { Action }
 import ./pattern { Day }
-import ./series { Series }
+import ./series { Carry, Series }
 
 pub table Refusal    | message: Str {
   name_taken         | "there's already a series with that name"
@@ -13,7 +13,7 @@ pub table Refusal    | message: Str {
   no_occurrence      | "no occurrence has that original date"
   is_canceled        | "that occurrence is canceled"
   nothing_to_restore | "that occurrence isn't canceled or moved"
-  nothing_to_dismiss | "this device has no stranded exception of its own on that date"
+  nothing_stranded   | "this device has no stranded exception of its own on that date"
 }
 
 pub fn refusal(known: Calendar, author: Str, change: Change) -> Refusal? {
@@ -32,6 +32,10 @@ pub fn refusal(known: Calendar, author: Str, change: Change) -> Refusal? {
       one = known.series.get(id) else return :unknown_series
       action_refusal(one, author, day, action)
     }
+    :carry(id, carry) => {
+      one = known.series.get(id) else return :unknown_series
+      carry_refusal(one, author, carry)
+    }
   }
 }
 
@@ -45,9 +49,14 @@ fn action_refusal(one: Series, author: Str, day: Day, action: Action) -> Refusal
     :cancel | :move(_) | :restore if not one.occurs(day) => :no_occurrence
     :cancel | :move(_) => if one.is_canceled(day) { :is_canceled } else { none }
     :restore => if standing.is_empty() { :nothing_to_restore } else { none }
-    :dismiss => {
-      has_own = standing.any(exception => exception.id.author == author)
-      if has_own and not one.occurs(day) { none } else { :nothing_to_dismiss }
-    }
+    :dismiss => if one.stranded_effect(author, day) is none { :nothing_stranded } else { none }
   }
+}
+
+fn carry_refusal(one: Series, author: Str, carry: Carry) -> Refusal? {
+  if one.stranded_effect(author, carry.from) != carry.effect { return :nothing_stranded }
+  if not one.occurs(carry.to) { return :no_occurrence }
+
+  // No move undoes a cancellation, even a carried one (NOTES.md, rule 2).
+  if carry.effect is :moved(_) and one.is_canceled(carry.to) { :is_canceled } else { none }
 }

@@ -1,5 +1,5 @@
 import ./calendar { Edit, NewSeries, SeriesId }
-import ./exceptions { Slot }
+import ./exceptions { Effect, Slot }
 import ./helpers { jan, made_by }
 import ./pattern { Pattern }
 import ./series { Revision }
@@ -63,6 +63,21 @@ test "anyone can restore an occurrence, but only its author can clear a stranded
   expect refusal_on(4, :restore) == :nothing_to_restore
   expect refusal_on(12, :restore) == :no_occurrence
   expect refusal_on(12, :dismiss, "ann") is none
-  expect refusal_on(12, :dismiss, "bob") == :nothing_to_dismiss
-  expect refusal_on(5, :dismiss, "ann") == :nothing_to_dismiss
+  expect refusal_on(12, :dismiss, "bob") == :nothing_stranded
+  expect refusal_on(5, :dismiss, "ann") == :nothing_stranded
+}
+
+fn carrying(from: Int, to: Int, effect: Effect = :canceled) -> Change {
+  :carry(standup, Carry { from: jan(from), to: jan(to), effect })
+}
+
+test "a carry takes its author's own stranded exception, as it is, to an occurrence" {
+  expect refusal(sample(), "ann", carrying(12, each(4, 5, 18))) is none
+  expect refusal(sample(), "bob", carrying(12, 18)) == :nothing_stranded
+  expect refusal(sample(), "ann", carrying(5, 18)) == :nothing_stranded
+  expect refusal(sample(), "ann", carrying(13, 18)) == :nothing_stranded
+  expect refusal(sample(), "ann", carrying(12, 18, :moved(Slot { day: jan(1), minute: 0 })))
+    == :nothing_stranded
+  expect refusal(sample(), "ann", carrying(12, each(3, 12, 13))) == :no_occurrence
+  expect refusal(Calendar(), "ann", carrying(12, 18)) == :unknown_series
 }

@@ -3,7 +3,7 @@ part lemmas/series
 
 import ./counter { Counter }
 import ./endings { End, Ending }
-import ./exceptions { Action, Exception, Minute, Slot }
+import ./exceptions { Action, Effect, Exception, Minute, Slot }
 import ./pattern { Day, Pattern }
 import ./timeline { Setting, Timeline }
 import ./version { Origin }
@@ -35,6 +35,10 @@ pub type Series {
 // Changes the pattern, the time or both. With a `from`, it's a split, and without one it's a change
 // to the whole series.
 pub data Revision { from: Day? = none, pattern: Pattern? = none, minute: Minute? = none }
+
+// Takes its author's exception from one original date to another. It says what that exception was,
+// since a device that receives it may have dropped the exception already.
+pub data Carry { from: Day, to: Day, effect: Effect }
 
 // An occurrence as an agenda shows it, with the exception that takes effect, if it has any.
 pub data Occurrence { original: Day, slot: Slot, exception: Exception? }
@@ -146,6 +150,12 @@ pub fn Series.is_canceled(self, day: Day) -> Bool {
   @exceptions_on(day).any(exception => exception.effect is :canceled)
 }
 
+// The effect of that author's stranded exception on that date, if they have one.
+pub fn Series.stranded_effect(self, author: Str, day: Day) -> Effect? {
+  if @occurs(day) { return none }
+  @exceptions_on(day).first_where(exception => exception.id.author == author)?.effect
+}
+
 pub fn Series.revise(edit self, origin: Origin, revision: Revision) {
   // No revision touches an exception, and a new time neither adds nor removes an occurrence.
   claim every day: Day { @exceptions_on(day) == (old self).exceptions_on(day) }
@@ -229,6 +239,17 @@ pub fn Series.edit_occurrence(edit self, origin: Origin, original: Day, action: 
   claim if action is :move(_) and (old self).is_canceled(original) { @is_canceled(original) }
 
   exceptions.apply(edit @standing.get_or_insert(original, []), origin, action)
+}
+
+pub fn Series.carry(edit self, origin: Origin, carry: Carry) {
+  @edit_occurrence(origin, carry.from, :dismiss)
+  match carry.effect {
+    :canceled => {
+      @edit_occurrence(origin, carry.to, :restore)  // It replaces other cancellations too.
+      @edit_occurrence(origin, carry.to, :cancel)
+    }
+    :moved(slot) => @edit_occurrence(origin, carry.to, :move(slot))
+  }
 }
 
 // What the occurrence with this original date looks like, if the series has one.

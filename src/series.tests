@@ -150,3 +150,27 @@ test "a count works at both ends of the calendar, and if the patterns give fewer
   series.revise(made_by("bob"), Revision { pattern: Pattern { repeat: :daily } })
   expect series.agenda(first, min(first + 30, date("9999-12-31"))).size == wanted
 }
+
+test "a carried cancellation replaces all that its author had seen, and leaves others' stranded" {
+  var series = standup()
+  for author in ["ann", "dan"] { series.edit_occurrence(made_by(author), jan(11), :cancel) }
+  series.revise(made_by("eve"), Revision { pattern: tuesdays })
+  for author in ["bob", "cat"] { series.edit_occurrence(made_by(author), jan(12), :cancel) }
+
+  origin = made_by("dan", ["ann", "bob", "cat", "dan", "eve"])
+  series.carry(origin, Carry { from: jan(11), to: jan(12), effect: :canceled })
+  expect series.january() == "5@9 12@9x 19@9 26@9" and series.stranded_authors() == ["ann"]
+  expect series.exceptions_on(jan(12)) == [Exception { id: origin.id(), effect: :canceled }]
+}
+
+test "a carried move doesn't undo a cancellation" {
+  var series = standup()
+  slot = Slot { day: jan(14), minute: ten }
+  series.edit_occurrence(made_by("ann"), jan(11), :move(slot))
+  series.revise(made_by("cat"), Revision { pattern: tuesdays })
+  series.edit_occurrence(made_by("bob", ["cat"]), jan(12), :cancel)
+
+  origin = made_by("ann", ["ann", "cat", "bob"][..each(2, 3)])
+  series.carry(origin, Carry { from: jan(11), to: jan(12), effect: :moved(slot) })
+  expect series.january() == "5@9 12@9x 19@9 26@9" and series.stranded().is_empty()
+}
