@@ -5,6 +5,7 @@ import ./pattern { Day }
 import ./refusals { Refusal }
 import ./report
 import ./script { Command, DeviceCommand, SeriesName }
+import ./series { Carry }
 
 // A command that a device wouldn't take, and which changed nothing.
 pub data Refused { message: Text }
@@ -49,6 +50,13 @@ fn run_on(edit world: Network, device: Size, command: DeviceCommand) {
     :occurrence(name, original, action) => {
       id = resolve(world.node(device).calendar, name)
       world.make(device, :occurrence(id, original, action))
+    }
+    :carry(name, from, to) => {
+      running = world.node(device)
+      id = resolve(running.calendar, name)
+      one = running.calendar.series.get(id) else fail Refusal.unknown_series
+      effect = one.stranded_effect(running.name, from) else fail Refusal.nothing_stranded
+      world.make(device, :carry(id, Carry { from, to, effect }))
     }
     :set_online(is_online) => world.set_online(device, is_online)
     :crash => world.crash(device)

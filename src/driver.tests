@@ -1,5 +1,6 @@
 // SPEC.md's three promises, and the other things that a user would notice, on a bad network.
 import tasks
+import ./helpers { jan }
 import ./network { Faults }
 
 const opening = """
@@ -82,6 +83,95 @@ test "an author can dismiss a stranded exception" (seed: Int) {
   ]
 
   expect_january(edits, seed, ["nothing scheduled"])
+}
+
+const stranded_move = """
+  ann: move standup 2027-01-11 to 2027-01-13 at 14:00
+  ann: change standup monthly 12
+  settle
+  """
+
+test "a move is only carried onto a canceled occurrence once that's restored" {
+  canceler = each("ann", "bob")
+  lines = """
+    {stranded_move}
+    {canceler}: cancel standup 2027-01-12
+    settle
+    bob: crash
+    ann: carry standup 2027-01-11 to 2027-01-12
+    agenda 2027-01-11 2027-01-17
+    ann: restore standup 2027-01-12
+    ann: carry standup 2027-01-11 to 2027-01-12
+    agenda 2027-01-11 2027-01-17
+    """
+  expect output(lines) == """
+    refused: that occurrence is canceled
+    agenda from mon 2027-01-11 to sun 2027-01-17
+      ann
+        tue 2027-01-12 09:00 standup, canceled by {canceler}
+        stranded: mon 2027-01-11 standup, moved to wed 2027-01-13 14:00 by ann
+      bob (down)
+    agenda from mon 2027-01-11 to sun 2027-01-17
+      ann
+        wed 2027-01-13 14:00 standup, moved from tue 2027-01-12 by ann
+      bob (down)
+
+    """
+}
+
+test "a cancellation beats a move that's carried at the same time" (seed: Int) {
+  edits = [
+    stranded_move,
+    "ann: carry standup 2027-01-11 to 2027-01-12",
+    "bob: cancel standup 2027-01-12",
+  ]
+  expect_january(edits, seed, ["tue 2027-01-12 09:00 standup, canceled by bob"])
+}
+
+test "a carry outlasts a concurrent restore of its first date" (seed: Int) {
+  edits = [
+    stranded_move,
+    "ann: carry standup 2027-01-11 to 2027-01-12",
+    "bob: change standup monthly 11",
+    "bob: restore standup 2027-01-11",
+  ]
+
+  expect_january(edits, seed, [
+    "mon 2027-01-11 09:00 standup",
+    "stranded: tue 2027-01-12 standup, moved to wed 2027-01-13 14:00 by ann",
+  ])
+}
+
+test "a carry needs a running device that has the series" {
+  lines = """
+    {stranded_move}
+    ann: carry bob/standup 2027-01-11 to 2027-01-12
+    ann: crash
+    ann: carry standup 2027-01-11 to 2027-01-12
+    """
+  expect output(lines) == "refused: this device has no such series\nrefused: the device is down\n"
+}
+
+test "no device ever shows half of a carry" (seed: Int) {
+  parsed = script.parse("""
+    {opening}
+    {stranded_move}
+    network loss 30 duplicate 20 crash 50 delay 5
+    ann: carry standup 2027-01-11 to 2027-01-12
+    """)
+  var world = Network(parsed.devices, seed)
+  for step in parsed.steps { _ = run(edit world, step.command) }
+
+  before: List<Text> = [
+    "tue 2027-01-12 09:00 standup",
+    "stranded: mon 2027-01-11 standup, moved to wed 2027-01-13 14:00 by ann",
+  ]
+  while report.agenda(world.node(1).calendar, jan(1), jan(31)) == before { world.tick() }
+
+  for device in 0..2 {
+    expect report.agenda(world.node(device).calendar, jan(1), jan(31))
+      == ["wed 2027-01-13 14:00 standup, moved from tue 2027-01-12 by ann"]
+  }
 }
 
 test "what a device does offline reaches the others once it's online" (seed: Int) {
@@ -216,6 +306,14 @@ test "an edit's work doesn't grow with the number of other series" {
     ("ann: cancel NAME 2027-01-04\nann: restore ann/NAME 2027-01-04", false),
     (
       "ann: cancel NAME 2027-01-04\nann: change NAME weekly tue\nann: dismiss NAME 2027-01-04",
+      false,
+    ),
+    (
+      """
+        ann: cancel NAME 2027-01-04
+        ann: change NAME weekly tue
+        ann: carry NAME 2027-01-04 to 2027-01-05
+        """,
       false,
     ),
     ("ann: end NAME after 10000", false),

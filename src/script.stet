@@ -15,6 +15,7 @@ pub type DeviceCommand =
   | revise(SeriesName, Revision)
   | end(SeriesName, Ending)
   | occurrence(SeriesName, original: Day, Action)
+  | carry(SeriesName, from: Day, to: Day)
   | set_online(Bool)
   | crash
   | restart
@@ -118,6 +119,7 @@ type Verb =
   | cancel
   | restore
   | dismiss
+  | carry
   | offline
   | online
   | crash
@@ -140,6 +142,12 @@ fn device_command(edit words: Words) -> DeviceCommand {
     :cancel => :occurrence(series_name(edit words), words.day(), :cancel)
     :restore => :occurrence(series_name(edit words), words.day(), :restore)
     :dismiss => :occurrence(series_name(edit words), words.day(), :dismiss)
+    :carry => {
+      series = series_name(edit words)
+      from = words.day()
+      words.keyword("to")
+      :carry(series, from, words.day())
+    }
     :offline => :set_online(false)
     :online => :set_online(true)
     :crash => :crash

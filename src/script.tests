@@ -36,6 +36,16 @@ test "edits" {
     == :on(0, :occurrence(SeriesName { creator: "bob", name: "standup" }, jan(11), :cancel))
 }
 
+test "a carry has two dates, and nothing after them" {
+  start = "ann: carry standup 2027-01-11"
+  expect parsed("{start} to 2027-01-05") == :on(0, :carry(standup, jan(11), jan(5)))
+  expect complaint_at("{start} 2027-01-12") == `2: expected "to", but found "2027-01-12"`
+  expect complaint_at("{start} to")
+    == "2: expected a date such as 2027-01-31 at the end of the line"
+  expect complaint_at("{start} to 2027-01-12 at 10:00")
+    == `2: expected nothing more, but found "at"`
+}
+
 test "endings" {
   (words, wanted) = each(
     ("on 2027-01-11", Ending.on(jan(11))),
