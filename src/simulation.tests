@@ -11,7 +11,7 @@ import ./node { Node }
 import ./pattern { Day, Pattern, Repeat, Weekday }
 import ./refusals { Refusal }
 import ./report
-import ./series { Revision }
+import ./series { Carry, Revision }
 import ./version { EditId }
 
 // A few weeks around the end of a month, so that edits often meet.
@@ -40,6 +40,21 @@ fn World.ending(edit self) -> Ending {
   }
 }
 
+// Takes one of the device's own stranded exceptions to an occurrence, often one that has its own.
+fn World.carry(edit self, running: Node) -> Change? {
+  own = running.calendar.stranded()
+    .filter(entry => entry.stranded.exception.id.author == running.name)
+  chosen = try @rng.choice(own)
+  shown = running.calendar.series[chosen.series].agenda(days[0], days[19])
+  edited = shown.filter(one => one.exception is not none)
+  to = (try @rng.choice(shown + edited + edited)).original
+  :carry(chosen.series, Carry {
+    from: chosen.stranded.original,
+    to,
+    effect: chosen.stranded.exception.effect,
+  })
+}
+
 fn World.change(edit self, running: Node) -> Change {
   // Half are at one time, so that the order of an agenda's lines often comes down to a tie.
   minute = if @rng.below(2) == 0 { 9 * 60 } else { @rng.below(24 * 60) }
@@ -50,10 +65,11 @@ fn World.change(edit self, running: Node) -> Change {
     return :create(NewSeries { name, first_day, pattern: @pattern(), minute, ending: @ending() })
   }
 
+  if @rng.below(3) == 0 and @carry(running) is some(carry) { return carry }
   id = known[@rng.below(known.size)]
   from: Day? = if @rng.below(4) == 0 { none } else { @day() }
   original = days[@rng.between(9, 12)]
-  match @rng.below(14) {
+  match @rng.below(15) {
     0 => :revise(id, Revision { from, minute })
     1 => :revise(id, Revision { from, pattern: @pattern() })
     2 => :revise(id, Revision { from, pattern: @pattern(), minute })
@@ -61,6 +77,7 @@ fn World.change(edit self, running: Node) -> Change {
     5..=7 => :occurrence(id, original, :move(Slot { day: @day(), minute }))
     8 | 9 => :occurrence(id, original, :restore)
     10 | 11 => :end(id, @ending())
+    12 => :carry(id, Carry { from: original, to: @day(), effect: :canceled })
     else => :occurrence(id, original, :dismiss)
   }
 }
@@ -74,7 +91,7 @@ fn World.make(edit self, device: Size) {
   change = @change(before)
   is_fair = model.accepts(@facts(before), before.name, change)
   @network.make(device, change) catch Refusal(_) {
-    expect not is_fair
+    expect not is_fair and @network.node(device) == before
     return
   }
 
@@ -122,7 +139,7 @@ test "devices show what the model does, and end up with every edit and the same 
   set_time_limit(120s)
   var world = World { network: Network(["ann", "bob", "cat"], seed), rng: random.stream(seed, 1) }
   world.network.faults = Faults { loss: 25, duplicate: 20, crash: 10, delay: 4 }
-  for _ in 0..180 { world.step() }
+  for _ in 0..210 { world.step() }
 
   for device in 0..3 {
     if world.network.devices[device].power is :down(_) { world.network.restart(device) }
