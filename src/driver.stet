@@ -16,6 +16,9 @@ pub fn run(edit world: Network, command: Command) -> Text {
     succeeds and result == agendas(old world, first, last) and identical(world, old world)
   }
 
+  // A carry that's refused changes nothing, on any device.
+  claim if command is :on(_, :carry(_, _, _)) and fails { identical(world, old world) }
+
   match command {
     :agenda(first, last) => return agendas(world, first, last)
     :settle => {

@@ -76,6 +76,8 @@ pub fn Network.node(self, device: Size) -> read Node {
 }
 
 pub fn Network.make(edit self, device: Size, change: Change) {
+  claim if fails { identical(self, old self) }
+
   if edit @devices[device].power is :up(running) {
     running.make(change)
   } else {

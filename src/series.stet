@@ -152,6 +152,12 @@ pub fn Series.is_canceled(self, day: Day) -> Bool {
 
 // The effect of that author's stranded exception on that date, if they have one.
 pub fn Series.stranded_effect(self, author: Str, day: Day) -> Effect? {
+  spec own = @exceptions_on(day).filter(exception => exception.id.author == author)
+  claim (result is none) == (@has_date(day) or own.is_empty())
+  claim if result is some(effect) {
+    any exception in own { exception.effect == effect }
+  }
+
   if @occurs(day) { return none }
   @exceptions_on(day).first_where(exception => exception.id.author == author)?.effect
 }
@@ -242,6 +248,29 @@ pub fn Series.edit_occurrence(edit self, origin: Origin, original: Day, action: 
 }
 
 pub fn Series.carry(edit self, origin: Origin, carry: Carry) {
+  claim every day: Day { @occurs(day) == (old self).occurs(day) }
+
+  // No occurrence that was canceled takes place again, unless its cancellation was carried away.
+  claim every day: Day {
+    if day != carry.from and (old self).is_canceled(day) { @is_canceled(day) }
+  }
+
+  // If nothing concurrent is there, the second date has just the carried exception.
+  claim if (every there in (old self).exceptions_on(carry.to) { origin.seen.has(there.id) })
+      and (carry.effect is :canceled or not (old self).is_canceled(carry.to)) {
+    every exception: Exception {
+      @exceptions_on(carry.to).has(exception)
+        == (exception == Exception { id: origin.id(), effect: carry.effect })
+    }
+  }
+
+  // Other authors' exceptions on the first date stay there.
+  claim every exception in (old self).exceptions_on(carry.from) {
+    if exception.id.author != origin.author and carry.from != carry.to {
+      @exceptions_on(carry.from).has(exception)
+    }
+  }
+
   @edit_occurrence(origin, carry.from, :dismiss)
   match carry.effect {
     :canceled => {
