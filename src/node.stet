@@ -202,6 +202,7 @@ fn Node.missing_from(self, theirs: Version) -> Log {
   for at, saved in reverse @log {
     invariant identical(missing.reversed(), lacked_by(@log[at..], theirs))
 
+    // Once the later part of the log has given them all, the earlier part has none.
     prove identical(
       lacked_by(@log, theirs),
       lacked_by(@log[..=at], theirs) + lacked_by(@log[at + 1..], theirs),

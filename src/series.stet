@@ -182,6 +182,7 @@ pub fn Series.revise(edit self, origin: Origin, revision: Revision) {
         counter.given_before(@rhythms, day) == counter.given_before(old @rhythms, day)
       }
     } by {
+      // A count depends only on the patterns of earlier days.
       counter.same_count(@rhythms, old @rhythms, day)
     }
 
