@@ -45,6 +45,7 @@ so edits by different devices with neither between them are concurrent.
 | `ann: cancel NAME DATE` | Cancels the occurrence with that original date. |
 | `ann: restore NAME DATE` | Undoes its move or cancellation. |
 | `ann: dismiss NAME DATE` | Drops ann's own stranded exception. |
+| `ann: carry NAME DATE to DATE` | Takes it off the first date, and puts it on the occurrence whose original date is the second. |
 | `ann: offline`, `ann: online` | Disconnects or connects the device. It can still edit. |
 | `ann: crash`, `ann: restart` | Stops the device, or starts it from its saved edits. |
 | `network [loss P] [duplicate P] [crash P] [delay TICKS]` | Sets the faults, and turns off those that it doesn't name. P is a percentage of messages, up to 99. A delay is up to 1,000,000 ticks. |
@@ -61,6 +62,12 @@ and `after` counts the dates that the patterns give, even canceled and moved one
 the end is stranded, and applies again if the series is extended:
 
     stranded: mon 2027-02-08 course, canceled by bob (series ended by ann)
+
+A carried exception replaces the one that the device showed on the second date, and from then on is an
+ordinary cancellation or move of that date. A move keeps the date and time that it was moved to. A
+`carry` is refused if the device has no stranded exception of its own on the first date, or if no
+occurrence has the second as its original date. Like a `move`, it's also refused if it would move a
+canceled occurrence, so `restore` that first (see the open question in NOTES.md).
 
 It exits with 1 if a device refused a command (the rest still run), with 2 if the script or the
 options can't be read (nothing runs), and with 3 if output was lost.
@@ -92,7 +99,7 @@ saving one edit to be all or nothing.
 - A cancellation takes effect, even if it arrives after a change of time or a move. The occurrence is
   still listed as canceled after another of those.
 - An exception stays on its date, whatever is done to the series or to other occurrences. It only
-  goes by an edit whose author had seen it, and only its own author can dismiss it.
+  goes by an edit whose author had seen it, and only its own author can dismiss or carry it.
 - Every exception whose date has no occurrence is listed as stranded, once, whatever the range. Its
   line names its author and its series, with the creator if the name is shared.
 - The `agenda` command prints a line for each of these entries under each running device's name,
@@ -108,6 +115,15 @@ saving one edit to be all or nothing.
   Ending an endless series and then reopening it gives back every occurrence.
 - A stranded line says who ended the series just if the patterns give its date. It names the first of
   the authors whose endings rule that date out.
+
+**Carries**
+- A carry is all or nothing, whatever is lost or crashes. A device that has the edit has the exception
+  off the first date and on the second, and one that lacks it has neither change, apart from what
+  other edits undid. This takes the carry's id to name no other edit.
+- A `carry` that's refused changes nothing on any device.
+- Unless a concurrent exception is there, or a move meets a cancellation, the second date is left
+  with just the carried exception. If it was canceled, it stays canceled.
+- Other authors' exceptions on the first date stay there.
 
 **Devices**
 - A device saves each change that it accepts, and never takes an edit twice. No message, crash or
@@ -127,7 +143,8 @@ These are about calls that return, so they don't rule out a panic, or running ou
   connected device and `settle` does end. That its faults and tallies are as the script asks.
 - That two devices never use the same id for different edits. It's only proved within one log.
 - Which changes a device refuses, and that a script's command becomes the right edit on the right
-  device. That a count begins on the series' first day relies on earlier splits being refused.
+  device, such as a carry of the very exception that was stranded. That a count begins on the series'
+  first day relies on earlier splits being refused.
 - That an ending doesn't slow a series down.
 - How dates and times are written, and the rest of a line's wording.
 - Reading scripts and options, running every command in turn, and the exit codes.
@@ -140,7 +157,8 @@ That a log is in order when it's replayed, that an edit's series exists, and tha
 creates one name twice. Any of these would stop the program.
 
 ## Speed
-100,000 cancellations on five devices take about 2 seconds, in one series or in 50,000. An ending,
+100,000 cancellations on five devices take about 2 seconds, in one series or in 50,000. Making
+50,000 exceptions and carrying them all takes about 3, on a network with every fault. An ending,
 even `after 10000`, makes little difference to edits or agendas, with the one exception below. These
 are slower, at sizes that the owner doesn't need:
 - Splits of one series take quadratic time, and 10,000 take about 9 seconds.
