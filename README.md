@@ -90,39 +90,48 @@ src/counter.stet counts a series' dates for `after`. src/network.stet is the sim
 saving one edit to be all or nothing.
 
 ## What's proved
+The rules below share three gaps:
+- They say what an edit does once it's accepted. Which commands a device accepts, and that each becomes
+  the right edit on the right device, are only tested.
+- The rules on carries and on exchanging edits assume that an edit's id means the same edit on every
+  device. That's only tested.
+- They don't rule out a panic, a long wait or running out of memory.
+
 **Agendas**
 - An agenda lists each occurrence in its range exactly once, and no others, whatever the splits. They
   go by time, then by series, then by original date.
-- A pattern gives just the dates that it names, at its interval. This takes std's calendar as right.
+- A pattern gives just the dates that it names, at its interval. This trusts Stet's own calendar.
 - A new pattern or time applies from its date on, and replaces only what its author had seen. Which
   concurrent split or exception wins is as "How edits merge" says.
-- A cancellation takes effect, even if it arrives after a change of time or a move. The occurrence is
-  still listed as canceled after another of those.
-- An exception stays on its date, whatever is done to the series or to other occurrences. It only
-  goes by an edit whose author had seen it, and only its own author can dismiss or carry it.
+- A canceled occurrence is listed as canceled, whether a change of time or a move arrives before the
+  cancellation or after it.
+- An exception stays on its date until someone who had seen it undoes or replaces it, as with a
+  `restore` or a carry onto that date. Only its own author can dismiss it or carry it away.
 - Every exception whose date has no occurrence is listed as stranded, once, whatever the range. Its
   line names its author and its series, with the creator if the name is shared.
 - The `agenda` command prints a line for each of these entries under each running device's name,
-  unless output is lost. An occurrence's line begins with its date, time and series.
+  unless output is lost. An occurrence's line begins with its date, time and series. That the date
+  and time are written correctly is only tested.
 
 **Endings**
 - A date has an occurrence just if the patterns give it and every ending allows it. No agenda lists
   one whose original date is past an ending, wherever it was moved to.
-- An ending only goes by an `end` or a `delete` whose author had seen it.
+- An ending stays until someone who had seen it replaces it, with an `end` or a `delete`.
 - A series whose only ending is `after N` has exactly N occurrences, however it's split, unless its
-  patterns give fewer dates. The quick count equals a walk through the days, and is never stale.
+  patterns give fewer dates.
 - An ending alters no pattern, time or exception, and the occurrences that it leaves are as they were.
   Ending an endless series and then reopening it gives back every occurrence.
 - A stranded line says who ended the series just if the patterns give its date. It names the first of
   the authors whose endings rule that date out.
 
 **Carries**
-- A carry is all or nothing, whatever is lost or crashes. A device that has the edit has the exception
-  off the first date and on the second, and one that lacks it has neither change, apart from what
-  other edits undid. This takes the carry's id to name no other edit.
+- A carry is all or nothing, whatever is lost or crashes. A device either takes the author's exception
+  off the first date and puts one on the second, or does neither. Other edits can still undo either
+  exception. That the new one is the same cancellation or move as the stranded one is only tested.
 - A `carry` that's refused changes nothing on any device.
-- Unless a concurrent exception is there, or a move meets a cancellation, the second date is left
-  with just the carried exception. If it was canceled, it stays canceled.
+- A carry onto a canceled occurrence leaves it canceled.
+- The carried exception replaces all those that its author had seen on the second date, except that a
+  move never replaces a cancellation.
 - Other authors' exceptions on the first date stay there.
 
 **Devices**
@@ -132,19 +141,16 @@ saving one edit to be all or nothing.
   src/history.stet says what that result is.
 - Devices with the same edits list the same occurrences and stranded exceptions, in the same order,
   in whatever order the edits came (src/convergence.stet).
-- An answer has just the edits that the asker lacked. If it arrives whole, however late, the asker
-  then has every edit that the other had. `settle` only ends when the connected devices have the same
-  edits. All of this goes by the edits' ids.
-
-These are about calls that return, so they don't rule out a panic, or running out of memory.
+- When one device asks another for edits, the answer has just those that it lacked. Once it has taken
+  the whole answer, however late, it has every edit that the other had when it answered.
+- `settle` only ends when the connected devices have the same edits.
 
 ## What's only tested
+Besides the gaps named above:
 - That the simulated network delivers an answer in the end, so that every edit reaches every
   connected device and `settle` does end. That its faults and tallies are as the script asks.
-- That two devices never use the same id for different edits. It's only proved within one log.
-- Which changes a device refuses, and that a script's command becomes the right edit on the right
-  device, such as a carry of the very exception that was stranded. That a count begins on the series'
-  first day relies on earlier splits being refused.
+- That no occurrence comes before a series' first day, so that `after` counts from there. This relies
+  on earlier splits being refused.
 - That an ending doesn't slow a series down.
 - How dates and times are written, and the rest of a line's wording.
 - Reading scripts and options, running every command in turn, and the exit codes.
