@@ -605,3 +605,92 @@ test "a script with a time after a carry can't be read" with scenarios {
     """
   expect_run(input, CommandResult { exit_code: 2, stderr })
 }
+
+test "a carried cancellation joins other people's, which outlast it" with scenarios {
+  input = """
+    devices ann bob cat
+    ann: create s from 2027-01-04 weekly mon at 09:00
+    ann: cancel s 2027-01-18
+    ann: change s weekly tue
+    wait 100
+    bob: cancel s 2027-01-19
+    cat: cancel s 2027-01-19
+    wait 100
+    ann: carry s 2027-01-18 to 2027-01-19
+    ann: change s weekly wed
+    wait 100
+    agenda 2027-01-18 2027-01-24
+    ann: carry s 2027-01-19 to 2027-01-20
+    ann: change s weekly tue
+    wait 100
+    agenda 2027-01-18 2027-01-24
+    """
+  stdout = """
+    agenda from mon 2027-01-18 to sun 2027-01-24
+      ann
+        wed 2027-01-20 09:00 s
+        stranded: tue 2027-01-19 s, canceled by ann
+        stranded: tue 2027-01-19 s, canceled by bob
+        stranded: tue 2027-01-19 s, canceled by cat
+      bob
+        wed 2027-01-20 09:00 s
+        stranded: tue 2027-01-19 s, canceled by ann
+        stranded: tue 2027-01-19 s, canceled by bob
+        stranded: tue 2027-01-19 s, canceled by cat
+      cat
+        wed 2027-01-20 09:00 s
+        stranded: tue 2027-01-19 s, canceled by ann
+        stranded: tue 2027-01-19 s, canceled by bob
+        stranded: tue 2027-01-19 s, canceled by cat
+    agenda from mon 2027-01-18 to sun 2027-01-24
+      ann
+        tue 2027-01-19 09:00 s, canceled by bob
+        stranded: wed 2027-01-20 s, canceled by ann
+      bob
+        tue 2027-01-19 09:00 s, canceled by bob
+        stranded: wed 2027-01-20 s, canceled by ann
+      cat
+        tue 2027-01-19 09:00 s, canceled by bob
+        stranded: wed 2027-01-20 s, canceled by ann
+
+    """
+  expect_run(input, CommandResult { stdout })
+}
+
+test "an author cancels a date only once, and one restore lifts everyone's" with scenarios {
+  input = """
+    devices ann bob
+    ann: create s from 2027-01-04 weekly mon at 09:00
+    wait 100
+    bob: cancel s 2027-01-11
+    bob: cancel s 2027-01-18
+    ann: change s weekly tue
+    ann: cancel s 2027-01-19
+    wait 100
+    bob: carry s 2027-01-11 to 2027-01-19
+    bob: carry s 2027-01-18 to 2027-01-19
+    wait 100
+    ann: change s weekly wed
+    agenda 2027-01-18 2027-01-24
+    ann: change s weekly tue
+    ann: restore s 2027-01-19
+    wait 100
+    agenda 2027-01-18 2027-01-24
+    """
+  stdout = """
+    agenda from mon 2027-01-18 to sun 2027-01-24
+      ann
+        wed 2027-01-20 09:00 s
+        stranded: tue 2027-01-19 s, canceled by ann
+        stranded: tue 2027-01-19 s, canceled by bob
+      bob
+        tue 2027-01-19 09:00 s, canceled by ann
+    agenda from mon 2027-01-18 to sun 2027-01-24
+      ann
+        tue 2027-01-19 09:00 s
+      bob
+        tue 2027-01-19 09:00 s
+
+    """
+  expect_run(input, CommandResult { stdout })
+}
