@@ -104,6 +104,14 @@ pub fn Calendar.apply(edit self, update: Edit) {
     @shows_canceled(id, day)
   }
 
+  // A cancellation goes only if its author dismisses it or carries it away, or someone who had it
+  // restores that occurrence.
+  claim every id: SeriesId, day: Day, exception: Exception {
+    if exception.effect is :canceled and (old self).holds(id, day, exception) {
+      @is_canceled_by(id, day, exception.id.author) or history.withdraws(update, id, day, exception)
+    }
+  }
+
   // An exception stays on its date, unless the edit names that very date.
   claim every id: SeriesId, day: Day, exception: Exception {
     if (old self).holds(id, day, exception) != @holds(id, day, exception) {
@@ -132,6 +140,12 @@ pub fn Calendar.apply(edit self, update: Edit) {
 
 pub spec fn Calendar.holds(self, id: SeriesId, day: Day, exception: Exception) -> Bool {
   @series.get(id) is some(one) and one.exceptions_on(day).has(exception)
+}
+
+spec fn Calendar.is_canceled_by(self, id: SeriesId, day: Day, author: Text) -> Bool {
+  @series.get(id) is some(one) and any exception in one.exceptions_on(day) {
+    exception.effect is :canceled and exception.id.author == author
+  }
 }
 
 // How many times it holds that exception.

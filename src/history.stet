@@ -33,6 +33,17 @@ pub spec fn undoes(update: Edit, id: SeriesId, day: Day, exception: Exception) -
   }
 }
 
+// Whether the edit asks for that exception to go, with nothing in its place.
+pub spec fn withdraws(update: Edit, id: SeriesId, day: Day, exception: Exception) -> Bool {
+  is_own = update.origin.author == exception.id.author
+  series_of(update) == id and match update.change {
+    :occurrence(_, original, :restore) => original == day and update.origin.seen.has(exception.id)
+    :occurrence(_, original, :dismiss) => original == day and is_own
+    :carry(_, carry) => carry.from == day and is_own
+    else => false
+  }
+}
+
 pub spec fn series_of(update: Edit) -> SeriesId {
   match update.change {
     :create(new) => SeriesId { creator: update.origin.author, name: new.name }

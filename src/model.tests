@@ -126,8 +126,8 @@ fn standing(facts: [Fact], id: SeriesId, day: Day) -> List<Exception> {
       later.seen.has(fact.id) and match later.change {
         :occurrence(target, original, action) =>
           target == id and original == day and (action is not :dismiss or is_own)
-        :carry(target, carry) =>
-          target == id and (carry.to == day or (carry.from == day and is_own))
+        :carry(target, carry) => target == id
+          and ((carry.to == day and effect is :moved(_)) or (carry.from == day and is_own))
         else => false
       }
     })
@@ -135,7 +135,10 @@ fn standing(facts: [Fact], id: SeriesId, day: Day) -> List<Exception> {
     if not is_undone { found.push(Exception { id: fact.id, effect }) }
   }
 
-  found.sorted_by(exception => exception.id.author[..])
+  // An author who has canceled it twice has one cancellation there, the later.
+  found.sort_by(exception => (exception.id.author[..], -exception.id.number))
+  found.dedup_by(exception => (exception.id.author[..], exception.effect))
+  found
 }
 
 pub data View { entries: Set<Entry> = Set(), stranded: Set<StrandedEntry> = Set() }
