@@ -1,10 +1,7 @@
 # Notes
 
 ## Open questions
-- Should carrying a move onto a canceled occurrence lift the cancellation? The ticket puts a carried
-  exception "in place of whatever exception" was shown, but rule 2 says that a canceled occurrence
-  stays canceled when someone moves it, and the ticket doesn't name that rule. So for now that one
-  carry is refused, as a `move` is. The stranded line stays, and the carry works after a `restore`.
+None.
 
 ## Rules that must always hold
 1. I never see an occurrence twice, however the series was split, and none goes missing.
@@ -23,6 +20,8 @@
 10. A carry is all or nothing. No device ever has one half of it without the other, whatever is lost
     or crashes.
 11. A carry that's refused changes nothing, so my stranded line is still there.
+12. My cancellation goes only if I dismiss it or carry it away, or someone who had it restores that
+    occurrence.
 
 ## Other rules
 - Dates and times are as on a wall clock, with no time zones. An event has no length.
@@ -51,8 +50,10 @@
   All are listed if they're stranded.
 - An exception that someone undid or replaced after seeing it is no longer an exception, and isn't
   listed. That holds even if it was stranded, by a pattern or an ending that they hadn't seen.
-- A carry replaces every exception that its device had on the second date, even one that had lost to
-  the one shown. A cancellation may be carried onto a canceled occurrence, and takes that one's place.
+- A carry replaces every move that its device had on the second date, even one that had lost to the
+  exception shown.
+- A cancellation that's carried onto its author's own takes that one's place. So the date stays
+  canceled despite a `restore` that had only seen the earlier one.
 - A carry takes the exception as its author's device had it. A concurrent edit to the first date, even
   a `restore`, or one that brings that date back, doesn't stop it or alter what's carried.
 - Stranded exceptions are listed by original date, then by series, then by author. In both lists,

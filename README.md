@@ -63,11 +63,14 @@ the end is stranded, and applies again if the series is extended:
 
     stranded: mon 2027-02-08 course, canceled by bob (series ended by ann)
 
-A carried exception replaces the one that the device showed on the second date, and from then on is an
+A carried exception replaces the moves that the device had on the second date, and from then on is an
 ordinary cancellation or move of that date. A move keeps the date and time that it was moved to. A
-`carry` is refused if the device has no stranded exception of its own on the first date, or if no
+cancellation joins any that are there, with one for each author. The agenda names the author who sorts
+first, all are listed if they're stranded, and one `restore` lifts all that its device has.
+
+A `carry` is refused if the device has no stranded exception of its own on the first date, or if no
 occurrence has the second as its original date. Like a `move`, it's also refused if it would move a
-canceled occurrence, so `restore` that first (see the open question in NOTES.md).
+canceled occurrence, so `restore` that first.
 
 It exits with 1 if a device refused a command (the rest still run), with 2 if the script or the
 options can't be read (nothing runs), and with 3 if output was lost.
@@ -106,7 +109,9 @@ The rules below share three gaps:
 - A canceled occurrence is listed as canceled, whether a change of time or a move arrives before the
   cancellation or after it.
 - An exception stays on its date until someone who had seen it undoes or replaces it, as with a
-  `restore` or a carry onto that date. Only its own author can dismiss it or carry it away.
+  `restore`. Only its own author can dismiss it or carry it away.
+- An author who has canceled a date has a cancellation there until they dismiss it or carry it away,
+  or someone who had it restores that occurrence.
 - Every exception whose date has no occurrence is listed as stranded, once, whatever the range. Its
   line names its author and its series, with the creator if the name is shared.
 - The `agenda` command prints a line for each of these entries under each running device's name,
@@ -130,8 +135,8 @@ The rules below share three gaps:
   exception. That the new one is the same cancellation or move as the stranded one is only tested.
 - A `carry` that's refused changes nothing on any device.
 - A carry onto a canceled occurrence leaves it canceled.
-- The carried exception replaces all those that its author had seen on the second date, except that a
-  move never replaces a cancellation.
+- On the second date, a carry replaces the moves that its author had seen, and a carried cancellation
+  also replaces that author's own earlier one. Everything else stays there.
 - Other authors' exceptions on the first date stay there.
 
 **Devices**

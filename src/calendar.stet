@@ -134,7 +134,10 @@ pub fn Calendar.apply(edit self, update: Edit) {
     :revise(id, revision) => @series[id].revise(update.origin, revision)
     :end(id, ending) => @series[id].end(update.origin, ending)
     :occurrence(id, day, action) => @series[id].edit_occurrence(update.origin, day, action)
-    :carry(id, carry) => @series[id].carry(update.origin, carry)
+    :carry(id, carry) => {
+      @series[id].carry(update.origin, carry)
+      prove @holds(id, carry.to, Exception { id: update.origin.id(), effect: carry.effect })
+    }
   }
 }
 

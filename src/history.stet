@@ -28,7 +28,8 @@ pub spec fn undoes(update: Edit, id: SeriesId, day: Day, exception: Exception) -
       :dismiss => is_own
     }
     :carry(_, carry) => (carry.from == day and is_own)
-      or (carry.to == day and (carry.effect is :canceled or exception.effect is :moved(_)))
+      or (carry.to == day and exception.effect is :moved(_))
+      or (carry.to == day and carry.effect is :canceled and is_own)
     :create(_) | :revise(_, _) | :end(_, _) => false
   }
 }

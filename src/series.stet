@@ -256,12 +256,16 @@ pub fn Series.carry(edit self, origin: Origin, carry: Carry) {
     if day != carry.from and (old self).is_canceled(day) { @is_canceled(day) }
   }
 
-  // If nothing concurrent is there, the second date has just the carried exception.
+  // If nothing concurrent is there, the second date has just the carried exception and other
+  // authors' cancellations.
   claim if (every there in (old self).exceptions_on(carry.to) { origin.seen.has(there.id) })
       and (carry.effect is :canceled or not (old self).is_canceled(carry.to)) {
     every exception: Exception {
       @exceptions_on(carry.to).has(exception)
-        == (exception == Exception { id: origin.id(), effect: carry.effect })
+        == (exception == Exception { id: origin.id(), effect: carry.effect }
+          or ((old self).exceptions_on(carry.to).has(exception)
+            and exception.effect is :canceled
+            and exception.id.author != origin.author))
     }
   }
 
@@ -275,7 +279,7 @@ pub fn Series.carry(edit self, origin: Origin, carry: Carry) {
   @edit_occurrence(origin, carry.from, :dismiss)
   match carry.effect {
     :canceled => {
-      @edit_occurrence(origin, carry.to, :restore)  // It replaces other cancellations too.
+      @edit_occurrence(origin, carry.to, :dismiss)  // Its author may have canceled it already.
       @edit_occurrence(origin, carry.to, :cancel)
     }
     :moved(slot) => @edit_occurrence(origin, carry.to, :move(slot))

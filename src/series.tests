@@ -151,16 +151,20 @@ test "a count works at both ends of the calendar, and if the patterns give fewer
   expect series.agenda(first, min(first + 30, date("9999-12-31"))).size == wanted
 }
 
-test "a carried cancellation replaces all that its author had seen, and leaves others' stranded" {
+test "a carried cancellation replaces moves and its author's own, and leaves others' alone" {
   var series = standup()
   for author in ["ann", "dan"] { series.edit_occurrence(made_by(author), jan(11), :cancel) }
   series.revise(made_by("eve"), Revision { pattern: tuesdays })
   for author in ["bob", "cat"] { series.edit_occurrence(made_by(author), jan(12), :cancel) }
+  series.edit_occurrence(made_by("dan", ["dan"]), jan(12), :cancel)
+  series.edit_occurrence(made_by("fay"), jan(12), :move(Slot { day: jan(14), minute: ten }))
 
-  origin = made_by("dan", ["ann", "bob", "cat", "dan", "eve"])
+  origin = made_by("dan", ["ann", "bob", "cat", "dan", "dan", "eve", "fay"])
   series.carry(origin, Carry { from: jan(11), to: jan(12), effect: :canceled })
   expect series.january() == "5@9 12@9x 19@9 26@9" and series.stranded_authors() == ["ann"]
-  expect series.exceptions_on(jan(12)) == [Exception { id: origin.id(), effect: :canceled }]
+  cancelers = [made_by("bob"), made_by("cat"), origin]
+  expect series.exceptions_on(jan(12))
+    == cancelers.map(canceler => Exception { id: canceler.id(), effect: :canceled })
 }
 
 test "a carried move doesn't undo a cancellation" {
