@@ -694,3 +694,18 @@ test "an author cancels a date only once, and one restore lifts everyone's" with
     """
   expect_run(input, CommandResult { stdout })
 }
+
+test "a script with a # inside a word can't be read" with scenarios {
+  input = """
+    devices ann
+    ann: create s from 2027-01-04 weekly mon at 09:00
+    agenda 2027-01-18 2027-01-24
+    ann: delete s#2
+    agenda 2027-01-18 2027-01-24
+    """
+  stderr = """
+    recur: line 4: expected a word with no # in it, but found "s#2"
+
+    """
+  expect_run(input, CommandResult { exit_code: 2, stderr })
+}
