@@ -106,3 +106,56 @@ test "a line with any word replaced is parsed or rejected" (position: u8, word: 
   line[Int(position) % line.size] = word
   _ = complaint_at(line.join(" "))
 }
+
+const every_command = """
+  devices ann bob
+  network loss 10 duplicate 20 crash 30 delay 40
+  ann: create lunch from 2027-01-04 weekly mon,thu every 12 at 12:00 ends after 10
+  ann: change ann/lunch monthly 15
+  ann: split lunch from 2027-01-11 daily at 13:00
+  ann: end lunch on 2027-12-31
+  ann: delete lunch
+  ann: move lunch 2027-01-11 to 2027-01-12 at 14:00
+  ann: cancel lunch 2027-01-11
+  ann: restore lunch 2027-01-11
+  ann: dismiss lunch 2027-01-11
+  ann: carry lunch 2027-01-11 to 2027-01-12
+  bob: offline
+  bob: online
+  bob: crash
+  bob: restart
+  wait 100
+  settle
+  agenda 2027-01-01 2027-01-31
+  """
+
+test "a # begins a comment where a word could begin, and is a mistake anywhere else" {
+  space = each(" ", "\t", "\u{c}")
+  rest = each("#", "#2", "# now", "#a#b #c")
+  var earlier = ""
+  for index, line in every_command.replace(" ", space).lines() {
+    for at in 0..=line.size {
+      without = earlier + line[..at]
+      marked = without + rest + line[at..]
+      if at > 0 and not without.ends_with(space) {
+        expect complaint(marked).starts_with("{index + 1}: expected a word with no # in it")
+      } else if complaint(without) == "none" {
+        expect parse(marked) == parse(without)
+      } else {
+        expect complaint(marked) == complaint(without)
+      }
+    }
+
+    earlier.add("{line}\n")
+  }
+}
+
+test "a name is read whole or not at all" (drawn: Char) {
+  for char in [drawn] + "#;%!\\\"'\u{b}\u{85}\u{a0}\u{2028}\u{feff}".char_list() {
+    if char is ' ' | '\t' | '\u{c}' | '\r' | '\n' { continue }
+    for name in ["a{char}", "a{char}b", "a{char}#b"] {
+      script = parse("devices {name} bob") catch _ { continue }
+      expect script.devices == [name, "bob"]
+    }
+  }
+}
