@@ -62,6 +62,8 @@ None.
 - A device refuses to create a series with a name that it already has, and to take a bare name that
   several series share.
 - A name is one word, with no colon, slash, # or control character.
+- White space is a space, a tab or a form feed. A no-break space is part of its word, so a # after one
+  makes the script unreadable.
 - An ending goes by original dates. An occurrence moved past the end still takes place, and one whose
   original date is past the end doesn't, even if it was moved earlier.
 - `on DATE` allows DATE itself, which needn't have an occurrence. A device refuses a DATE before the

@@ -30,8 +30,11 @@ Both devices then show:
     stranded: mon 2027-01-18 standup, canceled by ann
 
 ## Scripts
-There's one command on each line, and `#` begins a comment. Time only passes in `wait` and `settle`,
-so edits by different devices with neither between them are concurrent.
+There's one command on each line. A `#` at the start of a line or after white space begins a comment.
+Anywhere else outside a comment, it makes the script unreadable.
+
+Time only passes in `wait` and `settle`, so edits by different devices with neither between them are
+concurrent.
 
 | Command | What it does |
 |-|-|

@@ -35,9 +35,9 @@ pub fn parse(text: Str) -> Script {
   var script = Script {}
   for index, line in text.lines() {
     line_number = index + 1
-    var words = Words(line)
-    if words.is_done() { continue }
     {
+      var words = Words(line)
+      if words.is_done() { continue }
       if script.devices.is_empty() {
         script.devices = devices(edit words)
       } else {

@@ -12,10 +12,19 @@ pub fn Unexpected.message(self) -> Text {
 
 pub type Words { words: List<Text>, at: Size = 0 }
 
-// A # begins a comment.
+// A # at the start of a word begins a comment. One inside a word is a mistake.
 pub fn Words.new(line: Str) -> Words {
-  (code, _) = line.cut('#')
-  Words { words: code.words().map(word => copy word) }
+  var words = List<Text>()
+  for word in line.words() {
+    if word.starts_with("#") { break }
+    if word.has('#') {
+      fail Unexpected { wanted: "a word with no # in it", found: word }
+    }
+
+    words.push(word)
+  }
+
+  Words { words }
 }
 
 pub fn Words.is_done(self) -> Bool { @at >= @words.size }
