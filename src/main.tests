@@ -709,3 +709,17 @@ test "a script with a # inside a word can't be read" with scenarios {
     """
   expect_run(input, CommandResult { exit_code: 2, stderr })
 }
+
+test "a carriage return ends a comment, and counts in a line's number" with scenarios {
+  input = "#plan#2\rdevices ann\t# room#4\rann: create s from 2027-01-04 weekly mon at 09:00\r\n"
+    + "# holiday\rann: cancel s 2027-01-18 #closed\n\r\r\n"
+    + "ann: cancel s 2027-01-19\ragenda 2027-01-18 2027-01-24\r"
+  stdout = """
+    agenda from mon 2027-01-18 to sun 2027-01-24
+      ann
+        mon 2027-01-18 09:00 s, canceled by ann
+
+    """
+  stderr = "recur: line 8: refused: no occurrence has that original date\n"
+  expect_run(input, CommandResult { exit_code: 1, stdout, stderr })
+}
