@@ -159,3 +159,34 @@ test "a name is read whole or not at all" (drawn: Char) {
     }
   }
 }
+
+table Line  | content: Str   | is_command: Bool {
+  empty     | ""             | false
+  blank     | " \t"          | false
+  comment   | "# wait 1"     | false
+  command   | "settle"       | true
+  commented | "settle # now" | true
+}
+
+table LineEnd | content: Str {
+  lf          | "\n"
+  cr_lf       | "\r\n"
+  cr          | "\r"
+}
+
+test "every command is read, with its line's number, however the lines end" (
+  lines: List<(LineEnd, Line)>,
+) {
+  var text = each("", "\u{feff}") + "# plan" + each(LineEnd.all).content + "devices ann"
+  var line_number = 2, steps = List<Step>()
+  for (end, line) in lines {
+    completes_cr_lf = text.ends_with("\r") and end is :lf
+    if not completes_cr_lf { line_number += 1 }
+    text.add(end.content + line.content)
+    if line.is_command { steps.push(Step { line_number, command: :settle }) }
+  }
+
+  expect parse(text) == Script { devices: ["ann"], steps }
+  expect complaint(text + each("\r", "\r\n", " \n") + "wait")
+    == "{line_number + 1}: expected a number of ticks at the end of the line"
+}
