@@ -22,6 +22,8 @@ None.
 11. A carry that's refused changes nothing, so my stranded line is still there.
 12. My cancellation goes only if I dismiss it or carry it away, or someone who had it restores that
     occurrence.
+13. No command or part of a word is silently dropped from my script, and it means the same whichever
+    line endings it has.
 
 ## Other rules
 - Dates and times are as on a wall clock, with no time zones. An event has no length.

@@ -30,7 +30,8 @@ Both devices then show:
     stranded: mon 2027-01-18 standup, canceled by ann
 
 ## Scripts
-There's one command on each line. A `#` at the start of a line or after white space begins a comment.
+There's one command on each line. A line ends at a line feed, a carriage return and line feed, or a bare
+carriage return, in any mix. A `#` at the start of a line or after white space begins a comment.
 Anywhere else outside a comment, it makes the script unreadable.
 
 Time only passes in `wait` and `settle`, so edits by different devices with neither between them are

@@ -32,8 +32,10 @@ pub data Script { devices: List<Text> = [], steps: List<Step> = [] }
 pub data SyntaxError { line_number: Int, message: Text }
 
 pub fn parse(text: Str) -> Script {
+  // A line may end in a bare CR, which `lines` wouldn't split at.
+  with_line_feeds = text.replace("\r\n", "\n").replace("\r", "\n")
   var script = Script {}
-  for index, line in text.lines() {
+  for index, line in with_line_feeds.lines() {
     line_number = index + 1
     {
       var words = Words(line)
