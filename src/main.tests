@@ -723,3 +723,8 @@ test "a carriage return ends a comment, and counts in a line's number" with scen
   stderr = "recur: line 8: refused: no occurrence has that original date\n"
   expect_run(input, CommandResult { exit_code: 1, stdout, stderr })
 }
+
+test "thousands of crashes are counted in plain digits" with scenarios {
+  stdout = "settled at tick 2000: 4000 sent, 0 lost, 0 duplicated, 2009 crashes\n"
+  expect_run("devices ann bob\nnetwork crash 50\nwait 2000\nsettle\n", CommandResult { stdout })
+}
