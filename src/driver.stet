@@ -109,6 +109,9 @@ fn section(device: Device, first: Day, last: Day) -> Text {
 }
 
 fn summary(world: Network) -> Text {
+  // Its only commas are those between the four counts, however large they are.
+  claim result.bytes.count_of(',') == 3
+
   tally = world.tally
   messages = "{tally.sent} sent, {tally.lost} lost, {tally.duplicated} duplicated"
   "settled at tick {world.now}: {messages}, {tally.crashes.with_noun("crash", "crashes")}\n"
