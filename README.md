@@ -54,7 +54,7 @@ concurrent.
 | `ann: crash`, `ann: restart` | Stops the device, or starts it from its saved edits. |
 | `network [loss P] [duplicate P] [crash P] [delay TICKS]` | Sets the faults, and turns off those that it doesn't name. P is a percentage of messages, up to 99. A delay is up to 1,000,000 ticks. |
 | `wait TICKS` | Lets the devices exchange messages for a while. |
-| `settle` | Waits until the connected devices have the same edits, and prints the traffic so far. |
+| `settle` | Waits until the connected devices have the same edits, and prints the traffic so far, in plain digits. |
 | `agenda DATE DATE` | Lists each device's occurrences from one date to the other, inclusive, and all the stranded exceptions that it has. |
 
 A DATE is like `2027-01-31`, and a TIME like `09:30`. A PATTERN is `daily`, `weekly mon,thu` or
@@ -152,7 +152,8 @@ The rules below share three gaps:
   in whatever order the edits came (src/convergence.stet).
 - When one device asks another for edits, the answer has just those that it lacked. Once it has taken
   the whole answer, however late, it has every edit that the other had when it answered.
-- `settle` only ends when the connected devices have the same edits.
+- `settle` only ends when the connected devices have the same edits. Its line has exactly three
+  commas, however large its four counts are.
 
 ## What's only tested
 Besides the gaps named above:

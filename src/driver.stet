@@ -114,5 +114,6 @@ fn summary(world: Network) -> Text {
 
   tally = world.tally
   messages = "{tally.sent} sent, {tally.lost} lost, {tally.duplicated} duplicated"
-  "settled at tick {world.now}: {messages}, {tally.crashes.with_noun("crash", "crashes")}\n"
+  noun = if tally.crashes == 1 { "crash" } else { "crashes" }
+  "settled at tick {world.now}: {messages}, {tally.crashes} {noun}\n"
 }
