@@ -728,3 +728,37 @@ test "thousands of crashes are counted in plain digits" with scenarios {
   stdout = "settled at tick 2000: 4000 sent, 0 lost, 0 duplicated, 2009 crashes\n"
   expect_run("devices ann bob\nnetwork crash 50\nwait 2000\nsettle\n", CommandResult { stdout })
 }
+
+test "the widest range has what was moved to before the first day, and past the end"
+    with scenarios {
+  input = """
+    devices ann bob
+    ann: create s from 2027-01-04 weekly mon at 09:00
+    ann: move s 2027-01-04 to 2026-12-30 at 08:00
+    ann: move s 2027-01-11 to 2031-06-02 at 14:00
+    ann: cancel s 2027-03-01
+    wait 100
+    ann: end s after 4
+    bob: end s on 2027-12-31
+    bob: split s from 2027-01-18 monthly 31
+    wait 100
+    agenda 0001-01-01 9999-12-31
+    """
+  stdout = """
+    agenda from mon 0001-01-01 to fri 9999-12-31
+      ann
+        wed 2026-12-30 08:00 s, moved from mon 2027-01-04 by ann
+        sun 2027-01-31 09:00 s
+        wed 2027-03-31 09:00 s
+        mon 2031-06-02 14:00 s, moved from mon 2027-01-11 by ann
+        stranded: mon 2027-03-01 s, canceled by ann
+      bob
+        wed 2026-12-30 08:00 s, moved from mon 2027-01-04 by ann
+        sun 2027-01-31 09:00 s
+        wed 2027-03-31 09:00 s
+        mon 2031-06-02 14:00 s, moved from mon 2027-01-11 by ann
+        stranded: mon 2027-03-01 s, canceled by ann
+
+    """
+  expect_run(input, CommandResult { stdout })
+}
