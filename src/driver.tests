@@ -1,6 +1,6 @@
 // SPEC.md's three promises, and the other things that a user would notice, on a bad network.
 import tasks
-import ./helpers { jan }
+import ./helpers { date, jan }
 import ./network { Faults }
 
 const opening = """
@@ -357,4 +357,39 @@ test "an edit's work doesn't grow with its series' count" {
 
   expect refusals
     == if repeat == "monthly 31 every 12" and lines.contains("cancel") { 200 } else { 0 }
+}
+
+// The limit allows a walk through a few years of days, and the range has 10,000.
+test "an agenda's work doesn't grow with the days before a series, or past its end" {
+  set_time_limit(120s)
+  year = each("0000", "2027", "9999")
+  repeat = each("daily", "weekly mon,fri every 2", "monthly 29")
+  ending = each("end s after 5", "end s on {year}-06-30", "delete s")
+  concurrent = each(
+    "end s never",
+    "end s on 9999-12-31",
+    "end s after 10000",
+    "end s after 1",
+    "split s from 9999-12-01 daily",
+    "split s from {year}-02-01 monthly 30 every 12",  // It gives no dates, so a count may not end.
+    "change s daily every 5000000",
+  )
+
+  parsed = script.parse("""
+    devices ann bob
+    ann: create s from {year}-01-29 {repeat} at 09:00
+    settle
+    ann: {ending}
+    bob: {concurrent}
+    settle
+    """)
+  var world = Network(parsed.devices, 1)
+  for step in parsed.steps { _ = run(edit world, step.command) }
+
+  its_year = run(edit world, :agenda(date("{year}-01-01"), date("{year}-12-31")))
+  all_time = tasks.isolated(limits: tasks.Limits { cpu: :total(2ms) }, () => {
+    agendas(world, pattern.earliest, pattern.latest)
+  })
+
+  expect all_time.lines()[1..] == its_year.lines()[1..]
 }
