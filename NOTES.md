@@ -24,6 +24,7 @@ None.
     occurrence.
 13. No command or part of a word is silently dropped from my script, and it means the same whichever
     line endings it has.
+14. Widening an agenda's range beyond a series' first day and its end doesn't make it noticeably slower.
 
 ## Other rules
 - Dates and times are as on a wall clock, with no time zones. An event has no length.

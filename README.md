@@ -159,9 +159,8 @@ The rules below share three gaps:
 Besides the gaps named above:
 - That the simulated network delivers an answer in the end, so that every edit reaches every
   connected device and `settle` does end. That its faults and tallies are as the script asks.
-- That no occurrence comes before a series' first day, so that `after` counts from there. This relies
-  on earlier splits being refused.
-- That an ending doesn't slow a series down.
+- That an ending doesn't slow a series down, and that the days before its first day and past its end
+  don't slow an agenda down.
 - How dates and times are written, and the rest of a line's wording.
 - Reading scripts and options, running every command in turn, and the exit codes.
 
@@ -169,14 +168,21 @@ Random users edit on a network with every fault, and what each device prints and
 with a plain model (src/simulation.tests).
 
 ## What's checked at run time
-That a log is in order when it's replayed, that an edit's series exists, and that a device never
-creates one name twice. Any of these would stop the program.
+That a log is in order when it's replayed, that an edit's series exists, that a device never creates
+one name twice, and that no accepted split begins before its series' first day, so that no original
+date does. Any of these would stop the program.
 
 ## Speed
 100,000 cancellations on five devices take about 2 seconds, in one series or in 50,000. Making
 50,000 exceptions and carrying them all takes about 3, on a network with every fault. An ending,
-even `after 10000`, makes little difference to edits or agendas, with the one exception below. These
-are slower, at sizes that the owner doesn't need:
+even `after 10000`, makes little difference to edits or agendas, with the one exception below.
+
+An agenda skips the days before a series' first day, and stops soon after its end. So five devices list
+100 courses of ten lessons within 0.01 seconds, even from 0001-01-01 to 9999-12-31. It does look at each day
+in between, so a series that never ends costs each device about 0.05 seconds up to 9999, however seldom
+it meets.
+
+These are slower, at sizes that the owner doesn't need:
 - Splits of one series take quadratic time, and 10,000 take about 9 seconds.
 - Once a series has had an `after`, a new pattern recounts the splits that come after it, which only
   remain if its author hadn't seen them. If two devices each make 3,000 interleaved splits without

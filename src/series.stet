@@ -26,6 +26,9 @@ pub type Series {
   // It's made for the first `after`, so that no other series pays for it.
   counter: Counter? = none,
 }
+  // No pattern gives a date before the first day.
+  claim every day: Day { day >= @first_day or not @rhythms.winner(day).includes(day) }
+
   // The counter is there when it's needed, and is never stale.
   claim every end in @ends { end.ending is not :after(_) or @counter is not none }
   claim if @counter is some(kept) {
@@ -163,6 +166,8 @@ pub fn Series.stranded_effect(self, author: Str, day: Day) -> Effect? {
 }
 
 pub fn Series.revise(edit self, origin: Origin, revision: Revision) {
+  require (revision.from else @first_day) >= @first_day
+
   // No revision touches an exception, and a new time neither adds nor removes an occurrence.
   claim every day: Day { @exceptions_on(day) == (old self).exceptions_on(day) }
   claim if revision.pattern is none {
@@ -362,16 +367,47 @@ pub spec fn Series.falls_in(self, original: Day, first: Day, last: Day) -> Bool 
   @occurrence(original) is some(due) and first <= due.slot.day <= last
 }
 
-// Every original date whose occurrence could fall in the range.
+// How often an agenda asks whether a series is over. Counting its dates can cost as much as
+// walking through a few weeks, which a short agenda shouldn't pay for.
+const days_between_checks = 64
+
+// Every original date whose occurrence could fall in the range. It walks through the range from the
+// series' first day, and stops soon after its end.
 fn Series.candidates(self, first: Day, last: Day) -> Set<Day> {
   claim every day: Day {
-    result.has(day) == (first <= day <= last or @standing.has(day))
+    if (first <= day <= last and @has_date(day)) or @standing.has(day) { result.has(day) }
   }
 
   var days = Set.of(@standing.keys())
-  for next in first..last + 1 { days.add(next) }
+  start = max(first, @first_day)
+  for next in start..last + 1 {
+    if (next + 1 - start) % days_between_checks == 0 and @is_over(next, last) { break }
+    if @gives(next) { days.add(next) }
+  }
 
   days
+}
+
+// Whether the series has ended by `from`, or has no dates left to count from then up to `last`.
+fn Series.is_over(self, from: Day, last: Day) -> Bool {
+  claim if result {
+    every day: Day {
+      if from <= day <= last { not @has_date(day) }
+    }
+  }
+
+  prove every early: Day, late: Day {
+    if early < late {
+      counter.given_before(@rhythms, early) + Int(@rhythms.winner(early).includes(early))
+        <= counter.given_before(@rhythms, late)
+    }
+  } by {
+    counter.count_grows(@rhythms, early, late)
+  }
+
+  if @ends.any(end => not @allows(end.ending, from)) { return true }
+  some(kept) = @counter else return false
+  not @gives(last) and kept.dates_before(@rhythms, from) == kept.dates_before(@rhythms, last)
 }
 
 // Whether its date has no occurrence, for the reason that it gives.
