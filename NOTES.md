@@ -84,6 +84,7 @@ None.
 - If the patterns give a stranded exception's date, and only an ending rules it out, its line ends
   with `(series ended by NAME)`. Of several such endings' authors, that's the first by name.
 - A series with an ending, even `after 10000`, is about as quick to edit and to list as one without.
+- If a `network` line names a fault twice, the later value applies.
 - In each tick, each connected device asks one other, at random, for the edits that it lacks. A message
   that's already on its way can arrive after its sender has gone offline or crashed.
 - A crash that `network crash` causes comes partway through a message, and the device restarts at

@@ -136,6 +136,8 @@ pub fn Calendar.apply(edit self, update: Edit) {
     :occurrence(id, day, action) => @series[id].edit_occurrence(update.origin, day, action)
     :carry(id, carry) => {
       @series[id].carry(update.origin, carry)
+
+      // If it replaced its author's own cancellation, this is the one that they still have.
       prove @holds(id, carry.to, Exception { id: update.origin.id(), effect: carry.effect })
     }
   }

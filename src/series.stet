@@ -396,6 +396,7 @@ fn Series.is_over(self, from: Day, last: Day) -> Bool {
     }
   }
 
+  // A count never falls, so one that has reached its limit stays there.
   prove every early: Day, late: Day {
     if early < late {
       counter.given_before(@rhythms, early) + Int(@rhythms.winner(early).includes(early))
