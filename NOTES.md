@@ -83,7 +83,8 @@ None.
   again if the date comes back, unless they were dismissed or carried.
 - If the patterns give a stranded exception's date, and only an ending rules it out, its line ends
   with `(series ended by NAME)`. Of several such endings' authors, that's the first by name.
-- A series with an ending, even `after 10000`, is about as quick to edit and to list as one without.
+- A series with an ending, even `after 10000`, is about as quick to edit and to list as one without,
+  except in the two slow cases that README.md gives for `after`.
 - If a `network` line names a fault twice, the later value applies.
 - In each tick, each connected device asks one other, at random, for the edits that it lacks. A message
   that's already on its way can arrive after its sender has gone offline or crashed.

@@ -159,8 +159,8 @@ The rules below share three gaps:
 Besides the gaps named above:
 - That the simulated network delivers an answer in the end, so that every edit reaches every
   connected device and `settle` does end. That its faults and tallies are as the script asks.
-- That an ending doesn't slow a series down, and that the days before its first day and past its end
-  don't slow an agenda down.
+- That an edit's work doesn't grow with the N in `after N`, and that the days before a series' first
+  day and past its end don't slow an agenda down.
 - How dates and times are written, and the rest of a line's wording.
 - Reading scripts and options, running every command in turn, and the exit codes.
 
@@ -175,7 +175,7 @@ date does. Any of these would stop the program.
 ## Speed
 100,000 cancellations on five devices take about 2 seconds, in one series or in 50,000. Making
 50,000 exceptions and carrying them all takes about 3, on a network with every fault. An ending,
-even `after 10000`, makes little difference to edits or agendas, with the one exception below.
+even `after 10000`, makes little difference to edits or agendas, apart from the two cases below.
 
 An agenda skips the days before a series' first day, and stops soon after its end. So five devices list
 100 courses of ten lessons within 0.01 seconds, even from 0001-01-01 to 9999-12-31. It does look at each day
@@ -187,6 +187,12 @@ These are slower, at sizes that the owner doesn't need:
 - Once a series has had an `after`, a new pattern recounts the splits that come after it, which only
   remain if its author hadn't seen them. If two devices each make 3,000 interleaved splits without
   meeting, merging them takes about 2 seconds, some 7 times as long as with no ending.
+- Under an `after`, an agenda counts the dates up to each exception, which is slowest for `monthly 29`,
+  `30` and `31`. With 100 `monthly 31` series and 2,000 cancellations, 1,000 agendas of a month take
+  2.9 seconds with `after 10000`, and 1.3 with no ending.
+- An agenda looks at every exception, even those outside its range. With 100 weekly series, 3,650
+  agendas of one day take 16 seconds if there are 13,000 cancellations, and 0.3 if there are none.
+- A `wait` simulates every tick, even with no edits to exchange, so `wait 100000000` takes 30 seconds.
 - Each crash replays the device's whole log. With `crash 5`, 10,000 edits that are each followed by
   `settle` take about 40 seconds.
 - Devices ask again in every tick, and each late answer repeats all that they lacked. With
