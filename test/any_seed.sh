@@ -1,5 +1,6 @@
 #!/bin/sh
-# Runs the built program, $PROGRAM, on a bad network with many seeds. It starts in an empty folder.
+# On a bad network, the built program gives the same agendas for each of 50 seeds. It exits with 2
+# for a script that it can't read.
 set -eu
 
 cat > script <<'END'
