@@ -1,6 +1,6 @@
 // SPEC.md's three promises, and the other things that a user would notice, on a bad network.
 import tasks
-import ./helpers { date, jan }
+import ./helpers { date, jan, on_each }
 import ./network { Faults }
 
 const opening = """
@@ -24,9 +24,9 @@ fn output(lines: Str, seed: Int = 1) -> Text {
 
 // Both devices show these lines for January, once they've exchanged the edits.
 fn expect_january(edits: [Str], seed: Int, lines: [Str]) {
-  shown = lines.map(line => "    {line}\n").join("")
+  shown = lines.map(line => "  {line}\n").join("")
   expect output(edits.join("\n") + "\nsettle\nagenda 2027-01-01 2027-01-31", seed)
-    == "agenda from fri 2027-01-01 to sun 2027-01-31\n  ann\n{shown}  bob\n{shown}"
+    == on_each(["ann", "bob"], "agenda from fri 2027-01-01 to sun 2027-01-31\n{shown}")
 }
 
 test "two overlapping splits never make an occurrence appear twice" (seed: Int) {

@@ -1,4 +1,4 @@
-// Short ways for tests to write dates and edits.
+// Short ways for tests to write dates, edits and agendas.
 import time
 import ./pattern { Day }
 import ./version { Origin, Version }
@@ -15,4 +15,19 @@ pub fn made_by(author: Str, seen: [Str] = []) -> Origin {
   var version = Version()
   for name in seen { version.advance(name) }
   Origin { author, seen: version }
+}
+
+// What's printed when the devices all show the same. `agendas` has each heading, and then just one
+// device's lines, indented by two spaces.
+pub fn on_each(devices: [Str], agendas: Str) -> Text {
+  var printed = ""
+  for agenda in agendas.split_text("agenda from ") {
+    if agenda.is_empty() { continue }
+    lines = agenda.lines()
+    section = lines[1..].map(line => "  {line}\n").join("")
+    printed.add("agenda from {lines[0]}\n")
+    for device in devices { printed.add("  {device}\n{section}") }
+  }
+
+  printed
 }

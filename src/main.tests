@@ -1,5 +1,6 @@
 // These tests run the real main on a simulated machine.
 import server/scenarios { CommandResult, run_command, start_command, write_file }
+import ./helpers { on_each }
 
 const lunch = """
   devices ann
@@ -13,6 +14,10 @@ const shown =
 
 fn with_tool(scene: fn()) {
   scenarios.run(main, autostart: false, files: [("in", "{lunch}\n{show}")], scene)
+}
+
+fn expect_run(input: Str, expected: CommandResult) {
+  with_tool(() => { expect run_command("", input: input) == expected })
 }
 
 test "a script comes from a file or from standard input" with scenarios {
@@ -60,10 +65,6 @@ test "a reader that goes away ends the tool with 3" with scenarios {
   })
 }
 
-fn expect_run(input: Str, expected: CommandResult) {
-  with_tool(() => { expect run_command("", input: input) == expected })
-}
-
 test "an ending strands what's past it, and reopening brings that back" with scenarios {
   input = """
     devices ann bob
@@ -79,31 +80,18 @@ test "an ending strands what's past it, and reopening brings that back" with sce
     wait 100
     agenda 2027-01-11 2027-02-07
     """
-  stdout = """
+  stdout = on_each(["ann", "bob"], """
     agenda from mon 2027-01-11 to sun 2027-02-07
-      ann
-        mon 2027-01-11 09:00 standup
-        stranded: mon 2027-01-18 standup, moved to fri 2027-01-15 14:00 by ann (series ended by bob)
-        stranded: mon 2027-02-01 standup, canceled by ann
-      bob
-        mon 2027-01-11 09:00 standup
-        stranded: mon 2027-01-18 standup, moved to fri 2027-01-15 14:00 by ann (series ended by bob)
-        stranded: mon 2027-02-01 standup, canceled by ann
+      mon 2027-01-11 09:00 standup
+      stranded: mon 2027-01-18 standup, moved to fri 2027-01-15 14:00 by ann (series ended by bob)
+      stranded: mon 2027-02-01 standup, canceled by ann
     agenda from mon 2027-01-11 to sun 2027-02-07
-      ann
-        mon 2027-01-11 09:00 standup
-        fri 2027-01-15 14:00 standup, moved from mon 2027-01-18 by ann
-        tue 2027-01-26 10:00 standup
-        tue 2027-02-02 10:00 standup
-        stranded: mon 2027-02-01 standup, canceled by ann
-      bob
-        mon 2027-01-11 09:00 standup
-        fri 2027-01-15 14:00 standup, moved from mon 2027-01-18 by ann
-        tue 2027-01-26 10:00 standup
-        tue 2027-02-02 10:00 standup
-        stranded: mon 2027-02-01 standup, canceled by ann
-
-    """
+      mon 2027-01-11 09:00 standup
+      fri 2027-01-15 14:00 standup, moved from mon 2027-01-18 by ann
+      tue 2027-01-26 10:00 standup
+      tue 2027-02-02 10:00 standup
+      stranded: mon 2027-02-01 standup, canceled by ann
+    """)
   expect_run(input, CommandResult { stdout })
 }
 
@@ -186,35 +174,20 @@ test "a count follows the merged patterns" with scenarios {
     wait 100
     agenda 2027-01-25 2027-03-31
     """
-  stdout = """
+  stdout = on_each(["ann", "bob"], """
     agenda from fri 2027-01-01 to wed 2027-03-31
-      ann
-        mon 2027-01-04 18:00 course
-        mon 2027-01-11 18:00 course
-        mon 2027-01-18 18:00 course
-        thu 2027-01-21 18:00 course
-        mon 2027-01-25 18:00 course
-        thu 2027-01-28 18:00 course
-        stranded: mon 2027-02-08 course, canceled by bob (series ended by ann)
-      bob
-        mon 2027-01-04 18:00 course
-        mon 2027-01-11 18:00 course
-        mon 2027-01-18 18:00 course
-        thu 2027-01-21 18:00 course
-        mon 2027-01-25 18:00 course
-        thu 2027-01-28 18:00 course
-        stranded: mon 2027-02-08 course, canceled by bob (series ended by ann)
+      mon 2027-01-04 18:00 course
+      mon 2027-01-11 18:00 course
+      mon 2027-01-18 18:00 course
+      thu 2027-01-21 18:00 course
+      mon 2027-01-25 18:00 course
+      thu 2027-01-28 18:00 course
+      stranded: mon 2027-02-08 course, canceled by bob (series ended by ann)
     agenda from mon 2027-01-25 to wed 2027-03-31
-      ann
-        mon 2027-01-25 18:00 course
-        mon 2027-02-01 18:00 course
-        mon 2027-02-08 18:00 course, canceled by bob
-      bob
-        mon 2027-01-25 18:00 course
-        mon 2027-02-01 18:00 course
-        mon 2027-02-08 18:00 course, canceled by bob
-
-    """
+      mon 2027-01-25 18:00 course
+      mon 2027-02-01 18:00 course
+      mon 2027-02-08 18:00 course, canceled by bob
+    """)
   expect_run(input, CommandResult { stdout })
 }
 
@@ -234,41 +207,18 @@ test "concurrent endings all apply" with scenarios {
     wait 100
     agenda 2027-01-01 2027-02-14
     """
-  stdout = """
+  stdout = on_each(["ann", "bob", "cat"], """
     agenda from mon 2027-01-18 to sun 2027-02-14
-      ann
-        mon 2027-01-18 09:00 sync
-        stranded: mon 2027-01-25 sync, canceled by ann (series ended by cat)
-        stranded: mon 2027-02-08 sync, canceled by ann (series ended by bob)
-      bob
-        mon 2027-01-18 09:00 sync
-        stranded: mon 2027-01-25 sync, canceled by ann (series ended by cat)
-        stranded: mon 2027-02-08 sync, canceled by ann (series ended by bob)
-      cat
-        mon 2027-01-18 09:00 sync
-        stranded: mon 2027-01-25 sync, canceled by ann (series ended by cat)
-        stranded: mon 2027-02-08 sync, canceled by ann (series ended by bob)
+      mon 2027-01-18 09:00 sync
+      stranded: mon 2027-01-25 sync, canceled by ann (series ended by cat)
+      stranded: mon 2027-02-08 sync, canceled by ann (series ended by bob)
     agenda from fri 2027-01-01 to sun 2027-02-14
-      ann
-        mon 2027-01-04 09:00 sync
-        wed 2027-01-06 09:00 sync
-        fri 2027-01-08 09:00 sync
-        stranded: mon 2027-01-25 sync, canceled by ann (series ended by cat)
-        stranded: mon 2027-02-08 sync, canceled by ann
-      bob
-        mon 2027-01-04 09:00 sync
-        wed 2027-01-06 09:00 sync
-        fri 2027-01-08 09:00 sync
-        stranded: mon 2027-01-25 sync, canceled by ann (series ended by cat)
-        stranded: mon 2027-02-08 sync, canceled by ann
-      cat
-        mon 2027-01-04 09:00 sync
-        wed 2027-01-06 09:00 sync
-        fri 2027-01-08 09:00 sync
-        stranded: mon 2027-01-25 sync, canceled by ann (series ended by cat)
-        stranded: mon 2027-02-08 sync, canceled by ann
-
-    """
+      mon 2027-01-04 09:00 sync
+      wed 2027-01-06 09:00 sync
+      fri 2027-01-08 09:00 sync
+      stranded: mon 2027-01-25 sync, canceled by ann (series ended by cat)
+      stranded: mon 2027-02-08 sync, canceled by ann
+    """)
   expect_run(input, CommandResult { stdout })
 }
 
@@ -287,27 +237,15 @@ test "a deleted series keeps its name, and can be brought back" with scenarios {
     wait 100
     agenda 2027-01-04 2027-02-28
     """
-  stdout = """
+  stdout = on_each(["ann", "bob"], """
     agenda from mon 2027-01-04 to sun 2027-01-10
-      ann
-        nothing scheduled
-        stranded: tue 2027-01-05 lunch, moved to tue 2027-01-05 13:00 by bob (series ended by ann)
-      bob
-        nothing scheduled
-        stranded: tue 2027-01-05 lunch, moved to tue 2027-01-05 13:00 by bob (series ended by ann)
+      nothing scheduled
+      stranded: tue 2027-01-05 lunch, moved to tue 2027-01-05 13:00 by bob (series ended by ann)
     agenda from mon 2027-01-04 to sun 2027-02-28
-      ann
-        mon 2027-01-04 12:30 lunch
-        tue 2027-01-05 13:00 lunch, moved from tue 2027-01-05 by bob
-      bob
-        mon 2027-01-04 12:30 lunch
-        tue 2027-01-05 13:00 lunch, moved from tue 2027-01-05 by bob
-
-    """
-  stderr = """
-    recur: line 9: refused: there's already a series with that name
-
-    """
+      mon 2027-01-04 12:30 lunch
+      tue 2027-01-05 13:00 lunch, moved from tue 2027-01-05 by bob
+    """)
+  stderr = "recur: line 9: refused: there's already a series with that name\n"
   expect_run(input, CommandResult { exit_code: 1, stdout, stderr })
 }
 
@@ -359,7 +297,7 @@ test "a cancellation and a move are carried, which outlasts a crash" with scenar
     wait 100
     agenda 2027-01-11 2027-01-24
     """
-  stdout = """
+  apart = """
     agenda from mon 2027-01-11 to sun 2027-01-24
       ann
         tue 2027-01-12 10:00 standup, canceled by ann
@@ -369,15 +307,13 @@ test "a cancellation and a move are carried, which outlasts a crash" with scenar
         tue 2027-01-19 10:00 standup
         stranded: mon 2027-01-11 standup, canceled by ann
         stranded: mon 2027-01-18 standup, moved to wed 2027-01-20 14:00 by ann
-    agenda from mon 2027-01-11 to sun 2027-01-24
-      ann
-        tue 2027-01-12 10:00 standup, canceled by ann
-        wed 2027-01-20 14:00 standup, moved from tue 2027-01-19 by ann
-      bob
-        tue 2027-01-12 10:00 standup, canceled by ann
-        wed 2027-01-20 14:00 standup, moved from tue 2027-01-19 by ann
 
     """
+  stdout = apart + on_each(["ann", "bob"], """
+    agenda from mon 2027-01-11 to sun 2027-01-24
+      tue 2027-01-12 10:00 standup, canceled by ann
+      wed 2027-01-20 14:00 standup, moved from tue 2027-01-19 by ann
+    """)
   expect_run(input, CommandResult { stdout })
 }
 
@@ -397,19 +333,12 @@ test "a carried move replaces the one shown, and can be restored" with scenarios
     wait 100
     agenda 2027-01-11 2027-01-17
     """
-  stdout = """
+  stdout = on_each(["ann", "bob"], """
     agenda from mon 2027-01-11 to sun 2027-01-17
-      ann
-        wed 2027-01-13 14:00 standup, moved from tue 2027-01-12 by bob
-      bob
-        wed 2027-01-13 14:00 standup, moved from tue 2027-01-12 by bob
+      wed 2027-01-13 14:00 standup, moved from tue 2027-01-12 by bob
     agenda from mon 2027-01-11 to sun 2027-01-17
-      ann
-        tue 2027-01-12 09:00 standup
-      bob
-        tue 2027-01-12 09:00 standup
-
-    """
+      tue 2027-01-12 09:00 standup
+    """)
   expect_run(input, CommandResult { stdout })
 }
 
@@ -429,23 +358,14 @@ test "a carried exception doesn't return, and others' stay behind" with scenario
     wait 100
     agenda 2027-01-11 2027-01-17
     """
-  stdout = """
+  stdout = on_each(["ann", "bob"], """
     agenda from mon 2027-01-11 to sun 2027-01-17
-      ann
-        tue 2027-01-12 09:00 standup, canceled by ann
-        stranded: mon 2027-01-11 standup, moved to fri 2027-01-15 16:00 by bob
-      bob
-        tue 2027-01-12 09:00 standup, canceled by ann
-        stranded: mon 2027-01-11 standup, moved to fri 2027-01-15 16:00 by bob
+      tue 2027-01-12 09:00 standup, canceled by ann
+      stranded: mon 2027-01-11 standup, moved to fri 2027-01-15 16:00 by bob
     agenda from mon 2027-01-11 to sun 2027-01-17
-      ann
-        fri 2027-01-15 16:00 standup, moved from mon 2027-01-11 by bob
-        stranded: tue 2027-01-12 standup, canceled by ann
-      bob
-        fri 2027-01-15 16:00 standup, moved from mon 2027-01-11 by bob
-        stranded: tue 2027-01-12 standup, canceled by ann
-
-    """
+      fri 2027-01-15 16:00 standup, moved from mon 2027-01-11 by bob
+      stranded: tue 2027-01-12 standup, canceled by ann
+    """)
   expect_run(input, CommandResult { stdout })
 }
 
@@ -495,20 +415,13 @@ test "a carry that's refused changes nothing" with scenarios {
     ann: carry standup 2027-01-11 to 2027-01-26
     agenda 2027-01-04 2027-01-31
     """
-  stdout = """
+  stdout = on_each(["ann", "bob"], """
     agenda from mon 2027-01-04 to sun 2027-01-31
-      ann
-        wed 2027-01-06 11:00 standup, moved from tue 2027-01-05 by ann
-        tue 2027-01-12 09:00 standup
-        tue 2027-01-19 09:00 standup
-        stranded: mon 2027-01-11 standup, canceled by ann
-      bob
-        wed 2027-01-06 11:00 standup, moved from tue 2027-01-05 by ann
-        tue 2027-01-12 09:00 standup
-        tue 2027-01-19 09:00 standup
-        stranded: mon 2027-01-11 standup, canceled by ann
-
-    """
+      wed 2027-01-06 11:00 standup, moved from tue 2027-01-05 by ann
+      tue 2027-01-12 09:00 standup
+      tue 2027-01-19 09:00 standup
+      stranded: mon 2027-01-11 standup, canceled by ann
+    """)
   stderr = """
     recur: line 9: refused: this device has no stranded exception of its own on that date
     recur: line 10: refused: this device has no stranded exception of its own on that date
@@ -537,21 +450,13 @@ test "a carried exception can be stranded and carried again" with scenarios {
     wait 100
     agenda 2027-01-11 2027-01-17
     """
-  stdout = """
+  stdout = on_each(["ann", "bob"], """
     agenda from mon 2027-01-11 to sun 2027-01-17
-      ann
-        wed 2027-01-13 09:00 standup
-        stranded: tue 2027-01-12 standup, canceled by ann
-      bob
-        wed 2027-01-13 09:00 standup
-        stranded: tue 2027-01-12 standup, canceled by ann
+      wed 2027-01-13 09:00 standup
+      stranded: tue 2027-01-12 standup, canceled by ann
     agenda from mon 2027-01-11 to sun 2027-01-17
-      ann
-        wed 2027-01-13 09:00 standup, canceled by ann
-      bob
-        wed 2027-01-13 09:00 standup, canceled by ann
-
-    """
+      wed 2027-01-13 09:00 standup, canceled by ann
+    """)
   expect_run(input, CommandResult { stdout })
 }
 
@@ -571,23 +476,14 @@ test "a carried move merges like any other" with scenarios {
     wait 100
     agenda 2027-01-11 2027-01-17
     """
-  stdout = """
+  stdout = on_each(["ann", "bob"], """
     agenda from mon 2027-01-11 to sun 2027-01-17
-      ann
-        thu 2027-01-14 08:00 standup, moved from tue 2027-01-12 by ann
-      bob
-        thu 2027-01-14 08:00 standup, moved from tue 2027-01-12 by ann
+      thu 2027-01-14 08:00 standup, moved from tue 2027-01-12 by ann
     agenda from mon 2027-01-11 to sun 2027-01-17
-      ann
-        nothing scheduled
-        stranded: tue 2027-01-12 standup, moved to thu 2027-01-14 08:00 by ann (series ended by ann)
-        stranded: tue 2027-01-12 standup, moved to wed 2027-01-13 14:00 by bob (series ended by ann)
-      bob
-        nothing scheduled
-        stranded: tue 2027-01-12 standup, moved to thu 2027-01-14 08:00 by ann (series ended by ann)
-        stranded: tue 2027-01-12 standup, moved to wed 2027-01-13 14:00 by bob (series ended by ann)
-
-    """
+      nothing scheduled
+      stranded: tue 2027-01-12 standup, moved to thu 2027-01-14 08:00 by ann (series ended by ann)
+      stranded: tue 2027-01-12 standup, moved to wed 2027-01-13 14:00 by bob (series ended by ann)
+    """)
   expect_run(input, CommandResult { stdout })
 }
 
@@ -625,35 +521,16 @@ test "a carried cancellation joins other people's, which outlast it" with scenar
     wait 100
     agenda 2027-01-18 2027-01-24
     """
-  stdout = """
+  stdout = on_each(["ann", "bob", "cat"], """
     agenda from mon 2027-01-18 to sun 2027-01-24
-      ann
-        wed 2027-01-20 09:00 s
-        stranded: tue 2027-01-19 s, canceled by ann
-        stranded: tue 2027-01-19 s, canceled by bob
-        stranded: tue 2027-01-19 s, canceled by cat
-      bob
-        wed 2027-01-20 09:00 s
-        stranded: tue 2027-01-19 s, canceled by ann
-        stranded: tue 2027-01-19 s, canceled by bob
-        stranded: tue 2027-01-19 s, canceled by cat
-      cat
-        wed 2027-01-20 09:00 s
-        stranded: tue 2027-01-19 s, canceled by ann
-        stranded: tue 2027-01-19 s, canceled by bob
-        stranded: tue 2027-01-19 s, canceled by cat
+      wed 2027-01-20 09:00 s
+      stranded: tue 2027-01-19 s, canceled by ann
+      stranded: tue 2027-01-19 s, canceled by bob
+      stranded: tue 2027-01-19 s, canceled by cat
     agenda from mon 2027-01-18 to sun 2027-01-24
-      ann
-        tue 2027-01-19 09:00 s, canceled by bob
-        stranded: wed 2027-01-20 s, canceled by ann
-      bob
-        tue 2027-01-19 09:00 s, canceled by bob
-        stranded: wed 2027-01-20 s, canceled by ann
-      cat
-        tue 2027-01-19 09:00 s, canceled by bob
-        stranded: wed 2027-01-20 s, canceled by ann
-
-    """
+      tue 2027-01-19 09:00 s, canceled by bob
+      stranded: wed 2027-01-20 s, canceled by ann
+    """)
   expect_run(input, CommandResult { stdout })
 }
 
@@ -677,7 +554,7 @@ test "an author cancels a date only once, and one restore lifts everyone's" with
     wait 100
     agenda 2027-01-18 2027-01-24
     """
-  stdout = """
+  apart = """
     agenda from mon 2027-01-18 to sun 2027-01-24
       ann
         wed 2027-01-20 09:00 s
@@ -685,13 +562,12 @@ test "an author cancels a date only once, and one restore lifts everyone's" with
         stranded: tue 2027-01-19 s, canceled by bob
       bob
         tue 2027-01-19 09:00 s, canceled by ann
-    agenda from mon 2027-01-18 to sun 2027-01-24
-      ann
-        tue 2027-01-19 09:00 s
-      bob
-        tue 2027-01-19 09:00 s
 
     """
+  stdout = apart + on_each(["ann", "bob"], """
+    agenda from mon 2027-01-18 to sun 2027-01-24
+      tue 2027-01-19 09:00 s
+    """)
   expect_run(input, CommandResult { stdout })
 }
 
@@ -744,21 +620,13 @@ test "the widest range has what was moved to before the first day, and past the 
     wait 100
     agenda 0001-01-01 9999-12-31
     """
-  stdout = """
+  stdout = on_each(["ann", "bob"], """
     agenda from mon 0001-01-01 to fri 9999-12-31
-      ann
-        wed 2026-12-30 08:00 s, moved from mon 2027-01-04 by ann
-        sun 2027-01-31 09:00 s
-        wed 2027-03-31 09:00 s
-        mon 2031-06-02 14:00 s, moved from mon 2027-01-11 by ann
-        stranded: mon 2027-03-01 s, canceled by ann
-      bob
-        wed 2026-12-30 08:00 s, moved from mon 2027-01-04 by ann
-        sun 2027-01-31 09:00 s
-        wed 2027-03-31 09:00 s
-        mon 2031-06-02 14:00 s, moved from mon 2027-01-11 by ann
-        stranded: mon 2027-03-01 s, canceled by ann
-
-    """
+      wed 2026-12-30 08:00 s, moved from mon 2027-01-04 by ann
+      sun 2027-01-31 09:00 s
+      wed 2027-03-31 09:00 s
+      mon 2031-06-02 14:00 s, moved from mon 2027-01-11 by ann
+      stranded: mon 2027-03-01 s, canceled by ann
+    """)
   expect_run(input, CommandResult { stdout })
 }
