@@ -1,6 +1,7 @@
 // Input, options and exit codes, with the real main on a simulated machine. The tests in stories/
 // run it too, to show what the commands do.
 import server/scenarios { CommandResult, run_command, start_command, write_file }
+import ./helpers { on_each }
 
 const lunch = """
   devices ann
@@ -48,6 +49,37 @@ test "the seed chooses the faults" with scenarios {
     expect run_command("--seed 5", input: input) == run_command("--seed 5", input: input)
     expect run_command("--seed 5", input: input).stdout != run_command("", input: input).stdout
   })
+}
+
+test "a script in a file runs with a seed, on a network with every fault" with scenarios {
+  plan = """
+    devices ann bob
+    network loss 30 duplicate 20 crash 10 delay 5
+    ann: create s from 2027-01-04 weekly mon at 09:00
+    wait 1000
+    ann: cancel s 2027-01-11
+    ann: move s 2027-01-18 to 2027-01-20 at 14:00
+    bob: change s at 10:30
+    wait 1000
+    agenda 2027-01-04 2027-01-24
+    """
+  stdout = on_each(["ann", "bob"], """
+    agenda from mon 2027-01-04 to sun 2027-01-24
+      mon 2027-01-04 10:30 s
+      mon 2027-01-11 10:30 s, canceled by ann
+      wed 2027-01-20 14:00 s, moved from mon 2027-01-18 by ann
+    """)
+  with_tool(() => {
+    write_file("plan.txt", plan)
+    expect run_command("plan.txt --seed 7") == CommandResult { stdout }
+  })
+}
+
+test "a network line turns off the faults that it omits, and takes the later of two values"
+    with scenarios {
+  input = "devices ann bob\nnetwork duplicate 50\nnetwork loss 90 loss 0\nwait 10\nsettle\n"
+  stdout = "settled at tick 10: 20 sent, 0 lost, 0 duplicated, 0 crashes\n"
+  expect_run(input, CommandResult { stdout })
 }
 
 test "thousands of crashes are counted in plain digits" with scenarios {

@@ -278,3 +278,23 @@ test "an author cancels a date only once, and one restore lifts everyone's" with
     """)
   expect_run(input, CommandResult { stdout })
 }
+
+test "a carried cancellation outlasts a restore of the one that it replaced" with scenarios {
+  input = """
+    devices ann bob
+    ann: create s from 2027-01-04 weekly mon at 09:00
+    ann: cancel s 2027-01-11
+    ann: change s weekly tue
+    ann: cancel s 2027-01-12
+    wait 100
+    ann: carry s 2027-01-11 to 2027-01-12
+    bob: restore s 2027-01-12
+    wait 100
+    agenda 2027-01-11 2027-01-17
+    """
+  stdout = on_each(["ann", "bob"], """
+    agenda from mon 2027-01-11 to sun 2027-01-17
+      tue 2027-01-12 09:00 s, canceled by ann
+    """)
+  expect_run(input, CommandResult { stdout })
+}

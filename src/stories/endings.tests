@@ -204,6 +204,31 @@ test "a series can end after 10000" with scenarios {
   expect_run(input, CommandResult { stdout })
 }
 
+test "a count's next date is listed after years with none, even on a range's last day"
+    with scenarios {
+  input = """
+    devices ann
+    ann: create leap from 2027-02-01 monthly 29 every 12 at 09:00 ends after 2
+    agenda 2027-01-01 2032-02-28
+    agenda 2027-01-01 2032-02-29
+    agenda 2032-03-01 9999-12-31
+    """
+  stdout = """
+    agenda from fri 2027-01-01 to sat 2032-02-28
+      ann
+        tue 2028-02-29 09:00 leap
+    agenda from fri 2027-01-01 to sun 2032-02-29
+      ann
+        tue 2028-02-29 09:00 leap
+        sun 2032-02-29 09:00 leap
+    agenda from mon 2032-03-01 to fri 9999-12-31
+      ann
+        nothing scheduled
+
+    """
+  expect_run(input, CommandResult { stdout })
+}
+
 test "the widest range has what was moved to before the first day, and past the end"
     with scenarios {
   input = """
