@@ -1,19 +1,18 @@
-import ./helpers { jan, made_by }
+import ./helpers { jan, made_by, new_standup, standup }
 
-const standup = SeriesId { creator: "ann", name: "standup" }
 const lunch = SeriesId { creator: "bob", name: "lunch" }
-const mondays = Pattern { repeat: :weekly([:mon]) }
 
-fn Calendar.create(edit self, id: SeriesId, minute: Minute) {
-  new = NewSeries { name: id.name, first_day: jan(4), pattern: mondays, minute }
-  @apply(Edit { origin: made_by(id.creator), change: :create(new) })
-}
-
+// Lunch is first by name and by arrival, but it's later in the day.
 fn two_series() -> Calendar {
   var calendar = Calendar()
   calendar.create(lunch, 12 * 60)
   calendar.create(standup, 9 * 60)
   calendar
+}
+
+fn Calendar.create(edit self, id: SeriesId, minute: Minute) {
+  new = NewSeries { ..new_standup, name: id.name, minute }
+  @apply(Edit { origin: made_by(id.creator), change: :create(new) })
 }
 
 test "an agenda has every series, in order of time" {

@@ -1,6 +1,7 @@
 // Short ways for tests to write dates, edits and agendas.
 import time
-import ./pattern { Day }
+import ./calendar { Calendar, Change, Edit, NewSeries, SeriesId }
+import ./pattern { Day, Pattern }
 import ./version { Origin, Version }
 
 pub fn date(text: Str) -> Day {
@@ -15,6 +16,37 @@ pub fn made_by(author: Str, seen: [Str] = []) -> Origin {
   var version = Version()
   for name in seen { version.advance(name) }
   Origin { author, seen: version }
+}
+
+pub const daily = Pattern { repeat: :daily }
+pub const mondays = Pattern { repeat: :weekly([:mon]) }
+pub const tuesdays = Pattern { repeat: :weekly([:tue]) }
+
+// The series that most tests edit. Ann made it, and it meets on Mondays at 09:00 from January 4.
+pub const standup = SeriesId { creator: "ann", name: "standup" }
+
+pub const new_standup = NewSeries {
+  name: standup.name,
+  first_day: jan(4),
+  pattern: mondays,
+  minute: 9 * 60,
+}
+
+// A calendar with those series, each on the standup's schedule, after one author's changes.
+pub fn calendar_with(ids: [SeriesId], author: Str, changes: [Change]) -> Calendar {
+  var known = Calendar(), made = List<Str>()
+  for id in ids {
+    new = NewSeries { ..new_standup, name: id.name }
+    known.apply(Edit { origin: made_by(id.creator, made), change: :create(new) })
+    made.push(id.creator)
+  }
+
+  for change in changes {
+    known.apply(Edit { origin: made_by(author, made), change })
+    made.push(author)
+  }
+
+  known
 }
 
 // What's printed when the devices all show the same. `agendas` has each heading, and then just one

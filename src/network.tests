@@ -1,15 +1,12 @@
 import ./calendar { NewSeries }
-import ./helpers { jan }
-import ./pattern { Pattern }
+import ./helpers { new_standup }
 
 const ann = 0
 const bob = 1
 const cat = 2
 const stormy = Faults { loss: 40, duplicate: 30, crash: 20, delay: 8 }
 
-fn creation(name: Str) -> Change {
-  :create(NewSeries { name, first_day: jan(4), pattern: Pattern { repeat: :daily }, minute: 540 })
-}
+fn creation(name: Str) -> Change { :create(NewSeries { ..new_standup, name }) }
 
 // Each device has made one edit, and nothing has been sent.
 fn three_devices(seed: Int = 1, faults: Faults = Faults {}) -> Network {

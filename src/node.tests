@@ -1,14 +1,9 @@
-import ./calendar { NewSeries, SeriesId }
-import ./helpers { jan }
-import ./pattern { Pattern }
+import ./helpers { jan, new_standup, standup }
 import ./series { Revision }
-
-const standup = SeriesId { creator: "ann", name: "standup" }
 
 fn ann_with_standup() -> Node {
   var ann = Node("ann")
-  mondays = Pattern { repeat: :weekly([:mon]) }
-  ann.make(:create(NewSeries { name: "standup", first_day: jan(4), pattern: mondays, minute: 540 }))
+  ann.make(:create(new_standup))
   ann
 }
 

@@ -1,29 +1,16 @@
-import ./calendar { Edit, NewSeries, SeriesId }
+import ./calendar { NewSeries }
 import ./exceptions { Effect, Slot }
-import ./helpers { jan, made_by }
-import ./pattern { Pattern }
+import ./helpers { calendar_with, daily, jan, mondays, new_standup, standup }
 import ./series { Revision }
-
-const standup = SeriesId { creator: "ann", name: "standup" }
-const daily = Pattern { repeat: :daily }
-const creation = NewSeries { name: "standup", first_day: jan(4), pattern: daily, minute: 540 }
 
 // Meets on the 4th to the 9th, and then on Mondays. Ann has canceled the 5th and the 12th.
 fn sample() -> Calendar {
-  split = Revision { from: jan(10), pattern: Pattern { repeat: :weekly([:mon]) } }
-  changes: List<Change> = [
-    :create(creation),
+  calendar_with([standup], "ann", [
+    :revise(standup, Revision { pattern: daily }),
     :occurrence(standup, jan(5), :cancel),
     :occurrence(standup, jan(12), :cancel),
-    :revise(standup, split),
-  ]
-
-  var known = Calendar()
-  for count, change in changes {
-    known.apply(Edit { origin: made_by("ann", List.filled(count, "ann")), change })
-  }
-
-  known
+    :revise(standup, Revision { from: jan(10), pattern: mondays }),
+  ])
 }
 
 fn refusal_on(day: Int, action: Action, author: Str = "bob") -> Refusal? {
@@ -31,8 +18,8 @@ fn refusal_on(day: Int, action: Action, author: Str = "bob") -> Refusal? {
 }
 
 test "a name is only used once" {
-  expect refusal(sample(), "bob", :create(creation)) == :name_taken
-  expect refusal(Calendar(), "bob", :create(creation)) is none
+  expect refusal(sample(), "bob", :create(new_standup)) == :name_taken
+  expect refusal(Calendar(), "bob", :create(new_standup)) is none
 }
 
 test "a split needs a series that has started" {
@@ -47,7 +34,7 @@ test "a series can end on its first day, but not before" {
   (day, wanted) = each((3, some(Refusal.before_start)), (4, none))
   ending: Ending = :on(jan(day))
   expect refusal(sample(), "bob", :end(standup, ending)) == wanted
-  expect refusal(Calendar(), "bob", :create(NewSeries { ..creation, ending })) == wanted
+  expect refusal(Calendar(), "bob", :create(NewSeries { ..new_standup, ending })) == wanted
   expect refusal(Calendar(), "bob", :end(standup, ending)) == :unknown_series
 }
 

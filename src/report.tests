@@ -1,31 +1,17 @@
-import ./calendar { Change, Edit, NewSeries }
-import ./helpers { jan, made_by }
-import ./pattern { Pattern }
+import ./calendar { Change }
+import ./helpers { calendar_with, jan, standup, tuesdays }
 import ./series { Revision }
 
-const anns = SeriesId { creator: "ann", name: "standup" }
 const bobs = SeriesId { creator: "bob", name: "standup" }
 const lunch = SeriesId { creator: "bob", name: "lunch" }
-const to_tuesdays = Revision { pattern: Pattern { repeat: :weekly([:tue]) } }
-
-// Each series is on Mondays at 09:00. The changes are cat's.
-fn calendar_with(ids: [SeriesId], changes: [Change]) -> Calendar {
-  var known = Calendar()
-  mondays = Pattern { repeat: :weekly([:mon]) }
-  for id in ids {
-    new = NewSeries { name: id.name, first_day: jan(4), pattern: mondays, minute: 540 }
-    known.apply(Edit { origin: made_by(id.creator), change: :create(new) })
-  }
-
-  for count, change in changes {
-    known.apply(Edit { origin: made_by("cat", List.filled(count, "cat")), change })
-  }
-
-  known
-}
+const to_tuesdays = Revision { pattern: tuesdays }
 
 test "a stranded exception is listed before, in and after the range, even an empty one" {
-  known = calendar_with([anns], [:occurrence(anns, jan(11), :cancel), :revise(anns, to_tuesdays)])
+  known = calendar_with([standup], "cat", [
+    :occurrence(standup, jan(11), :cancel),
+    :revise(standup, to_tuesdays),
+  ])
+
   (first, last, scheduled) = each(
     (5, 5, "tue 2027-01-05 09:00 standup"),
     (11, 12, "tue 2027-01-12 09:00 standup"),
@@ -40,15 +26,12 @@ test "a stranded exception is listed before, in and after the range, even an emp
 }
 
 test "a stranded line names the creator only if the series shares its name" {
-  known = calendar_with(
-    [anns, bobs, lunch],
-    [
-      :occurrence(bobs, jan(11), :cancel),
-      :occurrence(lunch, jan(11), :cancel),
-      :revise(bobs, to_tuesdays),
-      :revise(lunch, to_tuesdays),
-    ],
-  )
+  known = calendar_with([standup, bobs, lunch], "cat", [
+    :occurrence(bobs, jan(11), :cancel),
+    :occurrence(lunch, jan(11), :cancel),
+    :revise(bobs, to_tuesdays),
+    :revise(lunch, to_tuesdays),
+  ])
 
   expect agenda(known, jan(11), jan(11)) == [
     "mon 2027-01-11 09:00 ann/standup",
@@ -60,8 +43,8 @@ test "a stranded line names the creator only if the series shares its name" {
 test "occurrences that were moved to one slot are in order of original date" {
   slot = Slot { day: jan(4), minute: 540 }
   originals = each([11, 18], [18, 11])
-  known =
-    calendar_with([anns], originals.map(day => Change.occurrence(anns, jan(day), :move(slot))))
+  moves = originals.map(day => Change.occurrence(standup, jan(day), :move(slot)))
+  known = calendar_with([standup], "cat", moves)
   expect agenda(known, jan(4), jan(4)) == [
     "mon 2027-01-04 09:00 standup",
     "mon 2027-01-04 09:00 standup, moved from mon 2027-01-11 by cat",

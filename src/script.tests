@@ -1,8 +1,6 @@
-import ./helpers { jan }
-import ./pattern { Pattern }
+import ./helpers { daily, jan }
 
 const standup = SeriesName { name: "standup" }
-const daily = Pattern { repeat: :daily }
 
 fn parsed(line: Str) -> Command { parse("devices ann bob\n{line}").steps[0].command }
 

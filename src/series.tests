@@ -1,10 +1,9 @@
-import ./helpers { date, jan, made_by }
+import ./helpers { daily, date, jan, made_by, mondays, tuesdays }
 
 const nine = 9 * 60
 const ten = 10 * 60
-const tuesdays = Pattern { repeat: :weekly([:tue]) }
 
-fn standup() -> Series { Series(jan(4), Pattern { repeat: :weekly([:mon]) }, nine) }
+fn standup() -> Series { Series(jan(4), mondays, nine) }
 
 // Each occurrence in January as its day and hour, such as "4@9", with an x if it's canceled.
 fn Series.january(self) -> Text {
@@ -69,7 +68,7 @@ test "a new pattern strands an exception, and the old pattern brings it back" {
   expect series.january() == "5@9 12@9 19@9 26@9"
   expect series.stranded_authors() == ["ann"] and series.stranded()[0].original == jan(11)
 
-  series.revise(made_by("bob", ["bob"]), Revision { pattern: Pattern { repeat: :weekly([:mon]) } })
+  series.revise(made_by("bob", ["bob"]), Revision { pattern: mondays })
   expect series.january() == "4@9 11@9x 18@9 25@9" and series.stranded().is_empty()
 }
 
@@ -147,7 +146,7 @@ test "a count works at both ends of the calendar, and if the patterns give fewer
   (first, wanted) = each((date("0000-01-01"), 3), (date("9999-12-30"), 2))
   var series = Series(first, tuesdays, nine)
   series.end(made_by("ann"), :after(3))
-  series.revise(made_by("bob"), Revision { pattern: Pattern { repeat: :daily } })
+  series.revise(made_by("bob"), Revision { pattern: daily })
   expect series.agenda(first, min(first + 30, date("9999-12-31"))).size == wanted
 }
 
