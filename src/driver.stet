@@ -1,23 +1,17 @@
 // Runs a script's commands on a simulated network.
-import ./calendar { Calendar, SeriesId }
-import ./network { Device, DeviceError, Network }
+import ./network { Device, Network }
 import ./pattern { Day }
-import ./refusals { Refusal }
 import ./report
-import ./script { Command, DeviceCommand, SeriesName }
-import ./series { Carry }
+import ./script { Command }
 
-// A command that a device wouldn't take, and which changed nothing.
-pub data Refused { message: Text }
-
-// Returns what the command prints.
+// Returns what the command prints, or fails with a refusals.Refusal.
 pub fn run(edit world: Network, command: Command) -> Text {
   claim if command is :agenda(first, last) {
     succeeds and result == agendas(old world, first, last) and identical(world, old world)
   }
 
-  // A carry that's refused changes nothing, on any device.
-  claim if command is :on(_, :carry(_, _, _)) and fails { identical(world, old world) }
+  // A command that's refused changes nothing, on any device.
+  claim if fails { identical(world, old world) }
 
   match command {
     :agenda(first, last) => return agendas(world, first, last)
@@ -27,56 +21,13 @@ pub fn run(edit world: Network, command: Command) -> Text {
     }
     :wait(ticks) => for _ in 0..ticks { world.tick() }
     :set_faults(faults) => world.faults = faults
-    :on(device, order) => run_on(edit world, device, order) catch e {
-      fail match e {
-        Refused(refused) => refused
-        Refusal(reason) => Refused { message: reason.message }
-        DeviceError(reason) => Refused { message: reason.message }
-      }
-    }
+    :on(device, :make(request)) => world.make(device, request)
+    :on(device, :set_online(is_online)) => world.set_online(device, is_online)
+    :on(device, :crash) => world.crash(device)
+    :on(device, :restart) => world.restart(device)
   }
 
   ""
-}
-
-fn run_on(edit world: Network, device: Size, command: DeviceCommand) {
-  match command {
-    :create(new) => world.make(device, :create(new))
-    :revise(name, revision) => {
-      id = resolve(world.node(device).calendar, name)
-      world.make(device, :revise(id, revision))
-    }
-    :end(name, ending) => {
-      id = resolve(world.node(device).calendar, name)
-      world.make(device, :end(id, ending))
-    }
-    :occurrence(name, original, action) => {
-      id = resolve(world.node(device).calendar, name)
-      world.make(device, :occurrence(id, original, action))
-    }
-    :carry(name, from, to) => {
-      running = world.node(device)
-      id = resolve(running.calendar, name)
-      one = running.calendar.series.get(id) else fail Refusal.unknown_series
-      effect = one.stranded_effect(running.name, from) else fail Refusal.nothing_stranded
-      world.make(device, :carry(id, Carry { from, to, effect }))
-    }
-    :set_online(is_online) => world.set_online(device, is_online)
-    :crash => world.crash(device)
-    :restart => world.restart(device)
-  }
-}
-
-fn resolve(known: Calendar, series: SeriesName) -> SeriesId {
-  if series.creator is some(creator) { return SeriesId { creator, name: series.name } }
-  match known.named(series.name) {
-    [] => fail Refusal.unknown_series
-    [id] => id
-    several => {
-      choices = several.map(id => "{id.creator}/{id.name}").sorted().join(" or ")
-      fail Refused { message: "several series have that name, so write {choices}" }
-    }
-  }
 }
 
 fn agendas(world: Network, first: Day, last: Day) -> Text {

@@ -6,7 +6,7 @@ import ./network { Faults }
 pub fn play(edit world: Network, lines: Str) -> Text {
   var printed = ""
   for step in script.parse("devices ann bob\n{lines}").steps {
-    text = run(edit world, step.command) catch e { "refused: {e.message}\n" }
+    text = run(edit world, step.command) catch e { "refused: {e.message()}\n" }
     if step.command is not :settle { printed.add(text) }
   }
 

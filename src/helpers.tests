@@ -2,6 +2,7 @@
 import time
 import ./calendar { Calendar, Change, Edit, NewSeries, SeriesId }
 import ./pattern { Day, Pattern }
+import ./request { SeriesName }
 import ./version { Origin, Version }
 
 pub fn date(text: Str) -> Day {
@@ -24,6 +25,8 @@ pub const tuesdays = Pattern { repeat: :weekly([:tue]) }
 
 // The series that most tests edit. Ann made it, and it meets on Mondays at 09:00 from January 4.
 pub const standup = SeriesId { creator: "ann", name: "standup" }
+
+pub const standup_name = SeriesName { name: standup.name }
 
 pub const new_standup = NewSeries {
   name: standup.name,

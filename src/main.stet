@@ -33,8 +33,8 @@ fn play(parsed: Script, seed: Int) -> u8 {
 
   var world = Network(parsed.devices, seed), exit_code: u8 = 0
   for step in parsed.steps {
-    text = driver.run(edit world, step.command) catch refused {
-      exit_code = complain(some_refused, "line {step.line_number}: refused: {refused.message}")
+    text = driver.run(edit world, step.command) catch refusal {
+      exit_code = complain(some_refused, "line {step.line_number}: refused: {refusal.message()}")
       continue
     }
 

@@ -5,7 +5,8 @@ import ./calendar { Change, Entry, NewSeries, SeriesId, StrandedEntry }
 import ./endings { Ending }
 import ./exceptions { Effect, Exception, Slot }
 import ./pattern { Day, Pattern }
-import ./series { Occurrence, Revision, Stranded }
+import ./request { Request, SeriesName }
+import ./series { Carry, Occurrence, Revision, Stranded }
 import ./version { EditId }
 
 // An edit, with all those that were on its device when it was made.
@@ -225,8 +226,34 @@ pub fn lines(facts: [Fact], days: [Day], first: Day, last: Day) -> List<Text> {
   top + left.sorted().map(ranked => ranked.1)
 }
 
-// Whether a device that has these edits takes the change from its user.
-pub fn accepts(facts: [Fact], author: Str, change: Change) -> Bool {
+// The change that a device with these edits makes for its user, unless it refuses.
+pub fn change_for(facts: [Fact], author: Str, request: Request) -> Change? {
+  change: Change = match request {
+    :create(new) => :create(new)
+    :revise(name, revision) => :revise(try meant_by(facts, name), revision)
+    :end(name, ending) => :end(try meant_by(facts, name), ending)
+    :occurrence(name, day, action) => :occurrence(try meant_by(facts, name), day, action)
+    :carry(name, from, to) => {
+      id = try meant_by(facts, name)
+      [own] = standing(facts, id, from).filter(one => one.id.author == author) else return none
+      :carry(id, Carry { from, to, effect: own.effect })
+    }
+  }
+
+  if is_allowed(facts, author, change) { change } else { none }
+}
+
+// The series that goes by that name, if there's just one.
+fn meant_by(facts: [Fact], series: SeriesName) -> SeriesId? {
+  creators = facts
+    .filter(fact => fact.change is :create(new) and new.name == series.name)
+    .map(fact => fact.id.author)
+    .filter(creator => series.creator is none or series.creator == creator)
+  [creator] = creators else return none
+  SeriesId { creator, name: series.name }
+}
+
+fn is_allowed(facts: [Fact], author: Str, change: Change) -> Bool {
   match change {
     :create(new) => not facts.any(fact => fact.change is :create(had) and had.name == new.name)
       and not ends_too_soon(new, new.ending)
@@ -244,9 +271,7 @@ pub fn accepts(facts: [Fact], author: Str, change: Change) -> Bool {
     }
     :carry(id, carry) => {
       new = creation(facts, id) else return false
-      own = standing(facts, id, carry.from).filter(one => one.id.author == author)
-      own.map(one => one.effect) == [carry.effect]
-        and not occurs(facts, id, new, carry.from)
+      not occurs(facts, id, new, carry.from)
         and occurs(facts, id, new, carry.to)
         and (carry.effect is :canceled
           or standing(facts, id, carry.to).all(one => one.effect is :moved(_)))

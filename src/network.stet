@@ -1,7 +1,9 @@
 // Simulated devices on a simulated network. The same seed and the same calls give the same run.
 import random
-import ./calendar { Change, Edit }
+import ./calendar { Edit }
 import ./node { Log, Message, Node }
+import ./refusals { Refusal }
+import ./request { Request }
 
 // A fault that always happened would keep `settle` from ending.
 pub type Percent = Int where 0 <= it <= 99
@@ -57,11 +59,6 @@ pub type Network {
     every at, was in old @devices { @devices.get(at)?.is_online == was.is_online }
   }
 
-pub table DeviceError | message: Str {
-  is_down             | "the device is down"
-  is_up               | "the device is already running"
-}
-
 // The names have to differ, since they're what tells one device's edits from another's.
 pub fn Network.new(names: [Text], seed: Int) -> Network {
   require Set.of(names).size == names.size
@@ -71,17 +68,17 @@ pub fn Network.new(names: [Text], seed: Int) -> Network {
 }
 
 pub fn Network.node(self, device: Size) -> read Node {
-  :up(running) = @devices[device].power else fail DeviceError.is_down
+  :up(running) = @devices[device].power else fail Refusal.is_down
   running
 }
 
-pub fn Network.make(edit self, device: Size, change: Change) {
+pub fn Network.make(edit self, device: Size, request: Request) {
   claim if fails { identical(self, old self) }
 
   if edit @devices[device].power is :up(running) {
-    running.make(change)
+    running.make(request)
   } else {
-    fail DeviceError.is_down
+    fail Refusal.is_down
   }
 }
 
@@ -101,7 +98,7 @@ pub fn Network.crash(edit self, device: Size) {
 
 pub fn Network.restart(edit self, device: Size) {
   edit chosen = @devices[device]
-  :down(saved) = chosen.power else fail DeviceError.is_up
+  :down(saved) = chosen.power else fail Refusal.is_up
   chosen.power = :up(Node.recover(chosen.name, saved))
 }
 

@@ -6,7 +6,7 @@ const bob = 1
 const cat = 2
 const stormy = Faults { loss: 40, duplicate: 30, crash: 20, delay: 8 }
 
-fn creation(name: Str) -> Change { :create(NewSeries { ..new_standup, name }) }
+fn creation(name: Str) -> Request { :create(NewSeries { ..new_standup, name }) }
 
 // Each device has made one edit, and nothing has been sent.
 fn three_devices(seed: Int = 1, faults: Faults = Faults {}) -> Network {
@@ -45,7 +45,7 @@ test "a device that crashed keeps its edits, and catches up once it's restarted"
   expect network.restart(cat) fails :is_up
   network.crash(cat)
   expect network.crash(cat) fails :is_down
-  expect network.make(cat, creation("late")) fails DeviceError.is_down
+  expect network.make(cat, creation("late")) fails :is_down
   network.settle()
   expect network.log_sizes() == [2, 2, 1]
 

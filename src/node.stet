@@ -5,9 +5,10 @@
 // and asking again makes up for any fault.
 part lemmas/node
 
-import ./calendar { Calendar, Change, Edit }
+import ./calendar { Calendar, Edit }
 import ./history
 import ./refusals
+import ./request { Request }
 import ./version { EditId, Origin, Version }
 
 // Edits never change, so logs and the many messages that may be in flight share them.
@@ -90,13 +91,13 @@ pub fn Node.recover(name: Str, log: Log) -> Node {
   node
 }
 
-// Makes a change for this device's user. It needs no connection.
-pub fn Node.make(edit self, change: Change) {
+// Makes the change that this device's user asks for. It needs no connection.
+pub fn Node.make(edit self, request: Request) {
   // A change that's accepted is saved, and one that's refused leaves no trace.
   claim if succeeds {
     @log.size == old @log.size + 1
       and identical(@log[..old @log.size], old @log[..])
-      and @log[old @log.size].change == change
+      and @log[old @log.size].change == refusals.accept(old @calendar, @name, request)
   }
 
   claim if fails { identical(self, old self) }
@@ -109,9 +110,9 @@ pub fn Node.make(edit self, change: Change) {
   }
 
   // Only a refusal stops it.
-  claim succeeds == (refusals.refusal(old @calendar, @name, change) is none)
+  claim succeeds == (refusals.accept(old @calendar, @name, request) succeeds)
 
-  if refusals.refusal(@calendar, @name, change) is some(reason) { fail reason }
+  change = refusals.accept(@calendar, @name, request)
   @commit(Frozen.of(Edit { origin: Origin { author: @name, seen: @version }, change }))
 }
 

@@ -1,4 +1,4 @@
-import ./helpers { jan, new_standup, standup }
+import ./helpers { jan, new_standup, standup_name }
 import ./series { Revision }
 
 fn ann_with_standup() -> Node {
@@ -14,8 +14,8 @@ fn Node.pull(edit self, edit other: Node) {
 test "concurrent edits merge, and then there's nothing more to send" {
   var ann = ann_with_standup(), bob = Node("bob")
   bob.pull(edit ann)
-  ann.make(:occurrence(standup, jan(11), :cancel))
-  bob.make(:revise(standup, Revision { minute: 600 }))
+  ann.make(:occurrence(standup_name, jan(11), :cancel))
+  bob.make(:revise(standup_name, Revision { minute: 600 }))
   ann.pull(edit bob)
   bob.pull(edit ann)
 
@@ -29,9 +29,9 @@ test "concurrent edits merge, and then there's nothing more to send" {
 test "an answer has just the missing edits, whoever made them" {
   var ann = ann_with_standup(), bob = Node("bob"), cat = Node("cat")
   bob.pull(edit ann)
-  bob.make(:occurrence(standup, jan(4), :cancel))
+  bob.make(:occurrence(standup_name, jan(4), :cancel))
   cat.pull(edit bob)
-  ann.make(:occurrence(standup, jan(11), :cancel))
+  ann.make(:occurrence(standup_name, jan(11), :cancel))
   ann.pull(edit cat)
   expect ann.log.size == 3 and ann.receive(cat.ask()) == :edits([ann.log[1]])
 }
@@ -39,7 +39,7 @@ test "an answer has just the missing edits, whoever made them" {
 test "an edit that comes twice, or before one that it follows, is ignored" {
   var ann = ann_with_standup(), bob = Node("bob"), cat = Node("cat")
   bob.pull(edit ann)
-  bob.make(:occurrence(standup, jan(11), :cancel))
+  bob.make(:occurrence(standup_name, jan(11), :cancel))
   _ = cat.receive(:edits([bob.log[1]]))
   expect cat.log.is_empty()
 
@@ -49,16 +49,16 @@ test "an edit that comes twice, or before one that it follows, is ignored" {
 
 test "a refused change isn't saved" {
   var ann = ann_with_standup()
-  expect ann.make(:occurrence(standup, jan(12), :cancel)) fails :no_occurrence
+  expect ann.make(:occurrence(standup_name, jan(12), :cancel)) fails :no_occurrence
   expect ann.log.size == 1
 }
 
 test "a device that recovers is as it was, and doesn't reuse an edit's number" {
   var ann = ann_with_standup()
-  ann.make(:occurrence(standup, jan(11), :cancel))
+  ann.make(:occurrence(standup_name, jan(11), :cancel))
   var again = Node.recover("ann", ann.log)
   expect again == ann
 
-  again.make(:occurrence(standup, jan(11), :restore))
+  again.make(:occurrence(standup_name, jan(11), :restore))
   expect again.log[2].origin.id().number == 2
 }

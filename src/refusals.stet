@@ -1,62 +1,112 @@
-// Which changes a device refuses from its own user. An edit from another device is never refused,
+// What a device refuses from its own user, and why. An edit from another device is never refused,
 // since it made sense where it was made, and every device has to end up with the same edits.
-import ./calendar { Calendar, Change }
+import ./calendar { Calendar, Change, SeriesId }
 import ./endings { Ending }
-import ./exceptions { Action }
+import ./exceptions { Action, Effect }
 import ./pattern { Day }
+import ./request { Request, SeriesName }
 import ./series { Carry, Series }
 
-pub table Refusal    | message: Str {
-  name_taken         | "there's already a series with that name"
-  unknown_series     | "this device has no such series"
-  before_start       | "the series starts after that date"
-  no_occurrence      | "no occurrence has that original date"
-  is_canceled        | "that occurrence is canceled"
-  nothing_to_restore | "that occurrence isn't canceled or moved"
-  nothing_stranded   | "this device has no stranded exception of its own on that date"
+// Only the simulation knows whether a device is running, so network.stet gives the first two.
+// `accept` gives all the others.
+pub type Refusal =
+  | is_down
+  | is_up
+  | name_taken
+  | unknown_series
+  | shared_name(List<SeriesId>)
+  | before_start
+  | no_occurrence
+  | is_canceled
+  | nothing_to_restore
+  | nothing_stranded
+
+pub fn Refusal.message(self) -> Text {
+  match self {
+    :is_down => "the device is down"
+    :is_up => "the device is already running"
+    :name_taken => "there's already a series with that name"
+    :unknown_series => "this device has no such series"
+    :shared_name(ids) => {
+      choices = ids.map(id => "{id.creator}/{id.name}").sorted().join(" or ")
+      "several series have that name, so write {choices}"
+    }
+    :before_start => "the series starts after that date"
+    :no_occurrence => "no occurrence has that original date"
+    :is_canceled => "that occurrence is canceled"
+    :nothing_to_restore => "that occurrence isn't canceled or moved"
+    :nothing_stranded => "this device has no stranded exception of its own on that date"
+  }
 }
 
-pub fn refusal(known: Calendar, author: Str, change: Change) -> Refusal? {
-  match change {
-    :create(new) if not known.named(new.name).is_empty() => :name_taken
-    :create(new) => ending_refusal(new.first_day, new.ending)
-    :revise(id, revision) => {
-      one = known.series.get(id) else return :unknown_series
-      if revision.from is some(from) and from < one.first_day { :before_start } else { none }
+// The change that a request comes to on a device with that calendar. It fails with a Refusal.
+pub fn accept(known: Calendar, author: Str, request: Request) -> Change {
+  match request {
+    :create(new) => {
+      if not known.named(new.name).is_empty() { fail Refusal.name_taken }
+      check_ending(new.first_day, new.ending)
+      :create(new)
     }
-    :end(id, ending) => {
-      one = known.series.get(id) else return :unknown_series
-      ending_refusal(one.first_day, ending)
+    :revise(name, revision) => {
+      (id, one) = find(known, name)
+      if revision.from is some(from) and from < one.first_day { fail Refusal.before_start }
+      :revise(id, revision)
     }
-    :occurrence(id, day, action) => {
-      one = known.series.get(id) else return :unknown_series
-      action_refusal(one, author, day, action)
+    :end(name, ending) => {
+      (id, one) = find(known, name)
+      check_ending(one.first_day, ending)
+      :end(id, ending)
     }
-    :carry(id, carry) => {
-      one = known.series.get(id) else return :unknown_series
-      carry_refusal(one, author, carry)
+    :occurrence(name, day, action) => {
+      (id, one) = find(known, name)
+      check_action(one, author, day, action)
+      :occurrence(id, day, action)
+    }
+    :carry(name, from, to) => {
+      (id, one) = find(known, name)
+      effect = own_stranded(one, author, from)
+      check_destination(one, to, effect)
+      :carry(id, Carry { from, to, effect })
     }
   }
 }
 
-fn ending_refusal(first_day: Day, ending: Ending) -> Refusal? {
-  if ending is :on(last) and last < first_day { :before_start } else { none }
+fn find(known: Calendar, series: SeriesName) -> (SeriesId, read Series) {
+  id = resolve(known, series)
+  one = known.series.get(id) else fail Refusal.unknown_series
+  (id, one)
 }
 
-fn action_refusal(one: Series, author: Str, day: Day, action: Action) -> Refusal? {
-  standing = one.exceptions_on(day)
+fn resolve(known: Calendar, series: SeriesName) -> SeriesId {
+  if series.creator is some(creator) { return SeriesId { creator, name: series.name } }
+  match known.named(series.name) {
+    [] => fail Refusal.unknown_series
+    [id] => id
+    several => fail Refusal.shared_name(several)
+  }
+}
+
+fn check_ending(first_day: Day, ending: Ending) {
+  if ending is :on(last) and last < first_day { fail Refusal.before_start }
+}
+
+fn check_action(one: Series, author: Str, day: Day, action: Action) {
   match action {
-    :cancel | :move(_) | :restore if not one.occurs(day) => :no_occurrence
-    :cancel | :move(_) => if one.is_canceled(day) { :is_canceled } else { none }
-    :restore => if standing.is_empty() { :nothing_to_restore } else { none }
-    :dismiss => if one.stranded_effect(author, day) is none { :nothing_stranded } else { none }
+    :cancel | :move(_) | :restore if not one.occurs(day) => fail Refusal.no_occurrence
+    :cancel | :move(_) => if one.is_canceled(day) { fail Refusal.is_canceled }
+    :restore => if one.exceptions_on(day).is_empty() { fail Refusal.nothing_to_restore }
+    :dismiss => _ = own_stranded(one, author, day)
   }
 }
 
-fn carry_refusal(one: Series, author: Str, carry: Carry) -> Refusal? {
-  if one.stranded_effect(author, carry.from) != carry.effect { return :nothing_stranded }
-  if not one.occurs(carry.to) { return :no_occurrence }
+// A user can only dismiss or carry an exception that's their own, and is stranded.
+fn own_stranded(one: Series, author: Str, day: Day) -> Effect {
+  one.stranded_effect(author, day) else fail Refusal.nothing_stranded
+}
+
+fn check_destination(one: Series, day: Day, carried: Effect) {
+  if not one.occurs(day) { fail Refusal.no_occurrence }
 
   // No move undoes a cancellation, even a carried one (NOTES.md, rule 2).
-  if carry.effect is :moved(_) and one.is_canceled(carry.to) { :is_canceled } else { none }
+  if carried is :moved(_) and one.is_canceled(day) { fail Refusal.is_canceled }
 }

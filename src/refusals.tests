@@ -1,6 +1,6 @@
 import ./calendar { NewSeries }
-import ./exceptions { Effect, Slot }
-import ./helpers { calendar_with, daily, jan, mondays, new_standup, standup }
+import ./exceptions { Slot }
+import ./helpers { calendar_with, daily, jan, mondays, new_standup, standup, standup_name }
 import ./series { Revision }
 
 // Meets on the 4th to the 9th, and then on Mondays. Ann has canceled the 5th and the 12th.
@@ -13,8 +13,13 @@ fn sample() -> Calendar {
   ])
 }
 
+fn refusal(known: Calendar, author: Str, request: Request) -> Refusal? {
+  _ = accept(known, author, request) catch reason { return reason }
+  none
+}
+
 fn refusal_on(day: Int, action: Action, author: Str = "bob") -> Refusal? {
-  refusal(sample(), author, :occurrence(standup, jan(day), action))
+  refusal(sample(), author, :occurrence(standup_name, jan(day), action))
 }
 
 test "a name is only used once" {
@@ -22,20 +27,31 @@ test "a name is only used once" {
   expect refusal(Calendar(), "bob", :create(new_standup)) is none
 }
 
+test "a name that several series share needs its creator" {
+  bobs = SeriesId { creator: "bob", name: "standup" }
+  known = calendar_with([standup, bobs], "cat", [])
+  expect refusal(known, "cat", :end(standup_name, :deleted)) == :shared_name([standup, bobs])
+  expect accept(known, "cat", :end(SeriesName { ..standup_name, creator: "bob" }, :deleted))
+    == :end(bobs, :deleted)
+  expect refusal(known, "cat", :end(SeriesName { ..standup_name, creator: "cat" }, :deleted))
+    == :unknown_series
+}
+
 test "a split needs a series that has started" {
-  expect refusal(sample(), "bob", :revise(standup, Revision { from: jan(4), minute: 0 })) is none
-  early: Change = :revise(standup, Revision { from: jan(3), minute: 0 })
+  expect refusal(sample(), "bob", :revise(standup_name, Revision { from: jan(4), minute: 0 }))
+    is none
+  early: Request = :revise(standup_name, Revision { from: jan(3), minute: 0 })
   expect refusal(sample(), "bob", early) == :before_start
   expect refusal(Calendar(), "bob", early) == :unknown_series
-  expect refusal(Calendar(), "bob", :occurrence(standup, jan(4), :cancel)) == :unknown_series
+  expect refusal(Calendar(), "bob", :occurrence(standup_name, jan(4), :cancel)) == :unknown_series
 }
 
 test "a series can end on its first day, but not before" {
   (day, wanted) = each((3, some(Refusal.before_start)), (4, none))
   ending: Ending = :on(jan(day))
-  expect refusal(sample(), "bob", :end(standup, ending)) == wanted
+  expect refusal(sample(), "bob", :end(standup_name, ending)) == wanted
   expect refusal(Calendar(), "bob", :create(NewSeries { ..new_standup, ending })) == wanted
-  expect refusal(Calendar(), "bob", :end(standup, ending)) == :unknown_series
+  expect refusal(Calendar(), "bob", :end(standup_name, ending)) == :unknown_series
 }
 
 test "only an occurrence that takes place can be moved or canceled" {
@@ -54,17 +70,29 @@ test "anyone can restore an occurrence, but only its author can clear a stranded
   expect refusal_on(5, :dismiss, "ann") == :nothing_stranded
 }
 
-fn carrying(from: Int, to: Int, effect: Effect = :canceled) -> Change {
-  :carry(standup, Carry { from: jan(from), to: jan(to), effect })
-}
+fn carrying(from: Int, to: Int) -> Request { :carry(standup_name, jan(from), jan(to)) }
 
-test "a carry takes its author's own stranded exception, as it is, to an occurrence" {
-  expect refusal(sample(), "ann", carrying(12, each(4, 5, 18))) is none
+test "a carry takes its author's own stranded exception to an occurrence" {
   expect refusal(sample(), "bob", carrying(12, 18)) == :nothing_stranded
   expect refusal(sample(), "ann", carrying(5, 18)) == :nothing_stranded
   expect refusal(sample(), "ann", carrying(13, 18)) == :nothing_stranded
-  expect refusal(sample(), "ann", carrying(12, 18, :moved(Slot { day: jan(1), minute: 0 })))
-    == :nothing_stranded
   expect refusal(sample(), "ann", carrying(12, each(3, 12, 13))) == :no_occurrence
   expect refusal(Calendar(), "ann", carrying(12, 18)) == :unknown_series
+
+  to = each(4, 5, 18)
+  expect accept(sample(), "ann", carrying(12, to))
+    == :carry(standup, Carry { from: jan(12), to: jan(to), effect: :canceled })
+}
+
+test "a move is carried as it is, but not onto a canceled occurrence" {
+  slot = Slot { day: jan(1), minute: 0 }
+  known = calendar_with([standup], "ann", [
+    :occurrence(standup, jan(11), :cancel),
+    :occurrence(standup, jan(18), :move(slot)),
+    :end(standup, :after(2)),
+  ])
+
+  expect accept(known, "ann", carrying(18, 4))
+    == :carry(standup, Carry { from: jan(18), to: jan(4), effect: :moved(slot) })
+  expect refusal(known, "ann", carrying(18, 11)) == :is_canceled
 }

@@ -1,24 +1,14 @@
 // Parses the scripts that drive a simulation. README.md has the language.
 import ./calendar { NewSeries }
 import ./endings { Count, Ending }
-import ./exceptions { Action, Minute, Slot }
+import ./exceptions { Minute, Slot }
 import ./network { Delay, Faults, Percent, max_delay }
 import ./pattern { Day }
+import ./request { Request, SeriesName }
 import ./series { Revision }
 import ./words { Unexpected, Words, as_name }
 
-// The creator is only needed where a device has several series with the name.
-pub data SeriesName { creator: Text? = none, name: Text }
-
-pub type DeviceCommand =
-  | create(NewSeries)
-  | revise(SeriesName, Revision)
-  | end(SeriesName, Ending)
-  | occurrence(SeriesName, original: Day, Action)
-  | carry(SeriesName, from: Day, to: Day)
-  | set_online(Bool)
-  | crash
-  | restart
+pub type DeviceCommand = make(Request) | set_online(Bool) | crash | restart
 
 pub type Command =
   | on(device: Size, DeviceCommand)
@@ -129,7 +119,11 @@ type Verb =
 
 fn device_command(edit words: Words) -> DeviceCommand {
   wanted = "one of " + Verb.all.map(verb => verb.name).join(", ")
-  match words.next(wanted, word => Verb.from_name(word)) {
+  request: Request = match words.next(wanted, word => Verb.from_name(word)) {
+    :offline => return :set_online(false)
+    :online => return :set_online(true)
+    :crash => return :crash
+    :restart => return :restart
     :create => :create(new_series(edit words))
     :change => :revise(series_name(edit words), revision(edit words, none))
     :split => {
@@ -150,11 +144,9 @@ fn device_command(edit words: Words) -> DeviceCommand {
       words.keyword("to")
       :carry(series, from, words.day())
     }
-    :offline => :set_online(false)
-    :online => :set_online(true)
-    :crash => :crash
-    :restart => :restart
   }
+
+  :make(request)
 }
 
 fn new_series(edit words: Words) -> NewSeries {

@@ -1,8 +1,8 @@
-import ./helpers { daily, jan }
-
-const standup = SeriesName { name: "standup" }
+import ./helpers { daily, jan, standup_name }
 
 fn parsed(line: Str) -> Command { parse("devices ann bob\n{line}").steps[0].command }
+
+fn anns(request: Request) -> Command { :on(0, :make(request)) }
 
 fn complaint(text: Str) -> Text {
   _ = parse(text) catch e { return "{e.line_number}: {e.message}" }
@@ -18,25 +18,22 @@ test "blank lines and comments count as lines" {
 }
 
 test "edits" {
-  expect parsed("bob: create standup from 2027-01-04 daily at 09:00") == :on(1, :create(NewSeries {
-    name: "standup",
-    first_day: jan(4),
-    pattern: daily,
-    minute: 540,
-  }))
+  new = NewSeries { name: "standup", first_day: jan(4), pattern: daily, minute: 540 }
+  expect parsed("bob: create standup from 2027-01-04 daily at 09:00") == :on(1, :make(:create(new)))
 
-  expect parsed("ann: change standup at 00:05") == :on(0, :revise(standup, Revision { minute: 5 }))
+  expect parsed("ann: change standup at 00:05")
+    == anns(:revise(standup_name, Revision { minute: 5 }))
   expect parsed("ann: split standup from 2027-01-11 daily")
-    == :on(0, :revise(standup, Revision { from: jan(11), pattern: daily }))
+    == anns(:revise(standup_name, Revision { from: jan(11), pattern: daily }))
   expect parsed("ann: move standup 2027-01-11 to 2027-01-12 at 01:00")
-    == :on(0, :occurrence(standup, jan(11), :move(Slot { day: jan(12), minute: 60 })))
+    == anns(:occurrence(standup_name, jan(11), :move(Slot { day: jan(12), minute: 60 })))
   expect parsed("ann: cancel bob/standup 2027-01-11")
-    == :on(0, :occurrence(SeriesName { creator: "bob", name: "standup" }, jan(11), :cancel))
+    == anns(:occurrence(SeriesName { creator: "bob", name: "standup" }, jan(11), :cancel))
 }
 
 test "a carry has two dates, and nothing after them" {
   start = "ann: carry standup 2027-01-11"
-  expect parsed("{start} to 2027-01-05") == :on(0, :carry(standup, jan(11), jan(5)))
+  expect parsed("{start} to 2027-01-05") == anns(:carry(standup_name, jan(11), jan(5)))
   expect complaint_at("{start} 2027-01-12") == `2: expected "to", but found "2027-01-12"`
   expect complaint_at("{start} to")
     == "2: expected a date such as 2027-01-31 at the end of the line"
@@ -51,11 +48,11 @@ test "endings" {
     ("after 10000", Ending.after(10_000)),
     ("never", Ending.endless),
   )
-  expect parsed("ann: end standup {words}") == :on(0, :end(standup, wanted))
+  expect parsed("ann: end standup {words}") == anns(:end(standup_name, wanted))
   expect parsed("ann: create standup from 2027-01-04 daily at 09:00 ends {words}")
-      is :on(0, :create(new))
+      is :on(0, :make(:create(new)))
     and new.ending == wanted
-  expect parsed("ann: delete standup") == :on(0, :end(standup, :deleted))
+  expect parsed("ann: delete standup") == anns(:end(standup_name, :deleted))
 }
 
 test "a mistake in an ending is reported" {

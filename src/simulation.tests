@@ -1,7 +1,7 @@
 // Random users edit on three devices that go offline and crash, on a network with every fault.
 // Whatever a device has received so far, it has to show what the model says.
 import random { Rng }
-import ./calendar { Change, NewSeries }
+import ./calendar { NewSeries, SeriesId }
 import ./endings { Ending }
 import ./exceptions { Action, Slot }
 import ./helpers { jan }
@@ -11,7 +11,8 @@ import ./node { Node }
 import ./pattern { Day, Pattern, Repeat, Weekday }
 import ./refusals { Refusal }
 import ./report
-import ./series { Carry, Revision }
+import ./request { Request, SeriesName }
+import ./series { Revision }
 import ./version { EditId }
 
 // A few weeks around the end of a month, so that edits often meet.
@@ -40,22 +41,20 @@ fn World.ending(edit self) -> Ending {
   }
 }
 
+fn full_name(id: SeriesId) -> SeriesName { SeriesName { creator: id.creator, name: id.name } }
+
 // Takes one of the device's own stranded exceptions to an occurrence, often one that has its own.
-fn World.carry(edit self, running: Node) -> Change? {
+fn World.carry(edit self, running: Node) -> Request? {
   own = running.calendar.stranded()
     .filter(entry => entry.stranded.exception.id.author == running.name)
   chosen = try @rng.choice(own)
   shown = running.calendar.series[chosen.series].agenda(days[0], days[19])
   edited = shown.filter(one => one.exception is not none)
   to = (try @rng.choice(shown + edited + edited)).original
-  :carry(chosen.series, Carry {
-    from: chosen.stranded.original,
-    to,
-    effect: chosen.stranded.exception.effect,
-  })
+  :carry(full_name(chosen.series), chosen.stranded.original, to)
 }
 
-fn World.change(edit self, running: Node) -> Change {
+fn World.request(edit self, running: Node) -> Request {
   // Half are at one time, so that the order of an agenda's lines often comes down to a tie.
   minute = if @rng.below(2) == 0 { 9 * 60 } else { @rng.below(24 * 60) }
   known = running.calendar.series.keys()
@@ -67,18 +66,19 @@ fn World.change(edit self, running: Node) -> Change {
 
   if @rng.below(3) == 0 and @carry(running) is some(carry) { return carry }
   id = known[@rng.below(known.size)]
+  name = if @rng.below(10) == 0 { SeriesName { name: id.name } } else { full_name(id) }
   from: Day? = if @rng.below(4) == 0 { none } else { @day() }
   original = days[@rng.between(9, 12)]
   match @rng.below(15) {
-    0 => :revise(id, Revision { from, minute })
-    1 => :revise(id, Revision { from, pattern: @pattern() })
-    2 => :revise(id, Revision { from, pattern: @pattern(), minute })
-    3 | 4 => :occurrence(id, original, :cancel)
-    5..=7 => :occurrence(id, original, :move(Slot { day: @day(), minute }))
-    8 | 9 => :occurrence(id, original, :restore)
-    10 | 11 => :end(id, @ending())
-    12 => :carry(id, Carry { from: original, to: @day(), effect: :canceled })
-    else => :occurrence(id, original, :dismiss)
+    0 => :revise(name, Revision { from, minute })
+    1 => :revise(name, Revision { from, pattern: @pattern() })
+    2 => :revise(name, Revision { from, pattern: @pattern(), minute })
+    3 | 4 => :occurrence(name, original, :cancel)
+    5..=7 => :occurrence(name, original, :move(Slot { day: @day(), minute }))
+    8 | 9 => :occurrence(name, original, :restore)
+    10 | 11 => :end(name, @ending())
+    12 => :carry(name, original, @day())
+    else => :occurrence(name, original, :dismiss)
   }
 }
 
@@ -88,15 +88,16 @@ fn World.facts(self, running: Node) -> List<Fact> { ids(running).map(id => @acce
 
 fn World.make(edit self, device: Size) {
   before = copy @network.node(device)
-  change = @change(before)
-  is_fair = model.accepts(@facts(before), before.name, change)
-  @network.make(device, change) catch Refusal(_) {
-    expect not is_fair and @network.node(device) == before
+  request = @request(before)
+  wanted = model.change_for(@facts(before), before.name, request)
+  @network.make(device, request) catch Refusal(_) {
+    expect wanted is none and @network.node(device) == before
     return
   }
 
-  expect is_fair
-  id = ids(@network.node(device))[before.log.size]
+  saved = @network.node(device).log[before.log.size]
+  (id, change) = (saved.origin.id(), saved.change)
+  expect wanted == change
   expect id.author == before.name and not @accepted.has(id)
   @accepted[id] = Fact { id, seen: Set.of(ids(before)), change }
 }
