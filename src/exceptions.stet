@@ -60,6 +60,27 @@ pub fn apply(edit standing: List<Exception>, origin: Origin, action: Action) {
   if made(origin, action) is some(exception) { standing.push(exception) }
 }
 
+// Whether an exception on a carry's second date makes way for the one that's carried there. A move
+// does, and so does the author's own cancellation for another, so that they never have two.
+fn makes_way(there: Exception, origin: Origin, carried: Effect) -> Bool {
+  origin.seen.has(there.id) and match there.effect {
+    :moved(_) => true
+    :canceled => carried is :canceled and there.id.author == origin.author
+  }
+}
+
+// Puts a carried exception among those that are standing on its second date.
+pub fn add_carried(edit standing: List<Exception>, origin: Origin, carried: Effect) {
+  claim every exception: Exception {
+    standing.count_of(exception)
+      == (if exception == Exception { id: origin.id(), effect: carried } { 1 } else { 0 })
+        + if makes_way(exception, origin, carried) { 0 } else { (old standing).count_of(exception) }
+  }
+
+  standing.retain(there => not makes_way(there, origin, carried))
+  standing.push(Exception { id: origin.id(), effect: carried })
+}
+
 // The exception that takes effect. A cancellation beats a move, and then the first name wins.
 pub fn winner(standing: [Exception]) -> Exception? {
   claim (result is none) == standing.is_empty()

@@ -281,14 +281,9 @@ pub fn Series.carry(edit self, origin: Origin, carry: Carry) {
     }
   }
 
+  // The exception was stranded on its author's device, so it leaves as a dismissed one does.
   @edit_occurrence(origin, carry.from, :dismiss)
-  match carry.effect {
-    :canceled => {
-      @edit_occurrence(origin, carry.to, :dismiss)  // Its author may have canceled it already.
-      @edit_occurrence(origin, carry.to, :cancel)
-    }
-    :moved(slot) => @edit_occurrence(origin, carry.to, :move(slot))
-  }
+  exceptions.add_carried(edit @standing.get_or_insert(carry.to, []), origin, carry.effect)
 }
 
 // What the occurrence with this original date looks like, if the series has one.
