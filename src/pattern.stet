@@ -20,6 +20,12 @@ pub type Repeat =
 // Repeats every `interval` days, weeks or months.
 pub data Pattern { repeat: Repeat, interval: Interval = 1 }
 
+// A pattern, and the day from which it counts.
+pub data Rhythm { pattern: Pattern, start: Day }
+
+pub fn Rhythm.includes(self, day: Day) -> Bool { @pattern.includes(@start, day) }
+pub fn Rhythm.count_before(self, day: Day) -> Int { @pattern.count_before(@start, day) }
+
 // The intervals are counted from the day, week or month that `start` is in.
 pub fn Pattern.includes(self, start: Day, day: Day) -> Bool {
   claim if result { day >= start }
@@ -39,20 +45,20 @@ pub fn Pattern.includes(self, start: Day, day: Day) -> Bool {
   }
 }
 
-// How many dates it gives before `day`, one at a time.
-pub spec fn Pattern.dates_before(self, start: Day, day: Day) -> Int {
+// How many dates it gives before `day`, one at a time. It's the spec of `count_before`.
+pub spec fn Pattern.slow_count_before(self, start: Day, day: Day) -> Int {
   decreases day - start
 
   if day <= start {
     0
   } else {
-    @dates_before(start, day - 1) + Int(@includes(start, day - 1))
+    @slow_count_before(start, day - 1) + Int(@includes(start, day - 1))
   }
 }
 
 // The same count without walking through the days, so that any day is quick.
 pub fn Pattern.count_before(self, start: Day, day: Day) -> Int {
-  claim result == @dates_before(start, day)
+  claim result == @slow_count_before(start, day)
   claim never panics
 
   if day <= start { return 0 }

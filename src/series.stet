@@ -4,15 +4,9 @@ part lemmas/series
 import ./counter { Counter }
 import ./endings { End, Ending }
 import ./exceptions { Action, Effect, Exception, Minute, Slot }
-import ./pattern { Day, Pattern }
+import ./pattern { Day, Pattern, Rhythm }
 import ./timeline { Setting, Timeline }
 import ./version { Origin }
-
-// A pattern, and the day from which it counts.
-pub data Rhythm { pattern: Pattern, start: Day }
-
-pub fn Rhythm.includes(self, day: Day) -> Bool { @pattern.includes(@start, day) }
-pub fn Rhythm.count_before(self, day: Day) -> Int { @pattern.count_before(@start, day) }
 
 // What's on either of a series' timelines, so that one claim can cover both.
 pub type Value = rhythm(Rhythm) | minute(Minute)
@@ -67,7 +61,7 @@ pub spec fn Series.offers(self, setting: Setting<Value>, day: Day) -> Bool {
 pub spec fn Series.is_past(self, ending: Ending, day: Day) -> Bool {
   match ending {
     :on(last) => day > last
-    :after(count) => counter.given_before(@rhythms, day) >= count
+    :after(count) => counter.slow_count_before(@rhythms, day) >= count
     :endless => false
     :deleted => true
   }
@@ -108,7 +102,7 @@ pub fn Series.occurs(self, day: Day) -> Bool {
   claim result == @has_date(day)
   claim never panics
 
-  @gives(day) and @ends.all(end => @allows(end.ending, day))
+  @gives(day) and @ends.all(end => @ending_allows(end.ending, day))
 }
 
 // Whether the patterns give this date, whatever the endings are.
@@ -124,14 +118,14 @@ pub fn Series.ended_by(self, day: Day) -> Text? {
   claim result == @ender(day)
 
   if not @gives(day) { return none }
-  passed = @ends.filter(end => not @allows(end.ending, day))
+  passed = @ends.filter(end => not @ending_allows(end.ending, day))
   prove every end in passed { @ends.has(end) and @is_past(end.ending, day) }
   prove every end in @ends { passed.has(end) == @is_past(end.ending, day) }
 
   passed.min_by(end => end.id.author[..])?.id.author
 }
 
-fn Series.allows(self, ending: Ending, day: Day) -> Bool {
+fn Series.ending_allows(self, ending: Ending, day: Day) -> Bool {
   proved require ending is not :after(_) or @counter is not none
   claim result == not @is_past(ending, day)
   claim never panics
@@ -140,7 +134,7 @@ fn Series.allows(self, ending: Ending, day: Day) -> Bool {
     :on(last) => day <= last
     :after(count) => {
       some(kept) = @counter else panic("a series that ends after a count has a counter")
-      kept.dates_before(@rhythms, day) < count
+      kept.count_before(@rhythms, day) < count
     }
     :endless => true
     :deleted => false
@@ -184,7 +178,7 @@ pub fn Series.revise(edit self, origin: Origin, revision: Revision) {
     // The counts up to that day stand, so the counter only needs to go on from there.
     prove every day: Day {
       if day <= from {
-        counter.given_before(@rhythms, day) == counter.given_before(old @rhythms, day)
+        counter.slow_count_before(@rhythms, day) == counter.slow_count_before(old @rhythms, day)
       }
     } by {
       // A count depends only on the patterns of earlier days.
@@ -394,16 +388,16 @@ fn Series.is_over(self, from: Day, last: Day) -> Bool {
   // A count never falls, so one that has reached its limit stays there.
   prove every early: Day, late: Day {
     if early < late {
-      counter.given_before(@rhythms, early) + Int(@rhythms.winner(early).includes(early))
-        <= counter.given_before(@rhythms, late)
+      counter.slow_count_before(@rhythms, early) + Int(@rhythms.winner(early).includes(early))
+        <= counter.slow_count_before(@rhythms, late)
     }
   } by {
     counter.count_grows(@rhythms, early, late)
   }
 
-  if @ends.any(end => not @allows(end.ending, from)) { return true }
+  if @ends.any(end => not @ending_allows(end.ending, from)) { return true }
   some(kept) = @counter else return false
-  not @gives(last) and kept.dates_before(@rhythms, from) == kept.dates_before(@rhythms, last)
+  not @gives(last) and kept.count_before(@rhythms, from) == kept.count_before(@rhythms, last)
 }
 
 // Whether its date has no occurrence, for the reason that it gives.

@@ -41,7 +41,7 @@ pub spec fn Setting.beats(self, other: Setting<T>) -> Bool {
 
 // Whether that's the value of a setting that no other beats on that day, or the initial value if
 // there's no setting.
-pub spec fn Timeline.allows(self, value: T, day: Day) -> Bool {
+pub spec fn Timeline.is_unbeaten(self, value: T, day: Day) -> Bool {
   if every setting: Setting<T> { not @offers(setting, day) } { return identical(value, @initial) }
   any best: Setting<T> {
     @offers(best, day)
@@ -86,7 +86,7 @@ pub fn Timeline.change(edit self, origin: Origin, from: Day, take value: T) {
 }
 
 pub fn Timeline.at<T: Copy>(self, day: Day) -> T {
-  claim @allows(result, day)
+  claim @is_unbeaten(result, day)
   claim identical(result, @winner(day))
 
   @stretch_from(day).value
@@ -96,7 +96,7 @@ pub fn Timeline.at<T: Copy>(self, day: Day) -> T {
 pub data Stretch<T> { value: T, until: Day? }
 
 pub fn Timeline.stretch_from<T: Copy>(self, day: Day) -> Stretch<T> {
-  claim @allows(result.value, day)
+  claim @is_unbeaten(result.value, day)
   claim if result.until is some(until) { day < until }
   claim every later: Day {
     if day <= later and not (result.until is some(until) and until <= later) {

@@ -9,9 +9,9 @@ proof fn within_stretch(rhythms: Timeline<Rhythm>, rhythm: Rhythm, from: Day, to
   }
 
   decreases to - from
-  claim given_before(rhythms, to) - given_before(rhythms, from)
-    == rhythm.pattern.dates_before(rhythm.start, to)
-      - rhythm.pattern.dates_before(rhythm.start, from)
+  claim slow_count_before(rhythms, to) - slow_count_before(rhythms, from)
+    == rhythm.pattern.slow_count_before(rhythm.start, to)
+      - rhythm.pattern.slow_count_before(rhythm.start, from)
 
   if from < to { within_stretch(rhythms, rhythm, from, to - 1) }
 }
@@ -23,7 +23,7 @@ pub proof fn same_count(a: Timeline<Rhythm>, b: Timeline<Rhythm>, day: Day) {
   }
 
   decreases day - earliest
-  claim given_before(a, day) == given_before(b, day)
+  claim slow_count_before(a, day) == slow_count_before(b, day)
 
   if earliest < day { same_count(a, b, day - 1) }
 }
@@ -32,8 +32,8 @@ pub proof fn same_count(a: Timeline<Rhythm>, b: Timeline<Rhythm>, day: Day) {
 pub proof fn count_grows(rhythms: Timeline<Rhythm>, early: Day, late: Day) {
   require early < late
   decreases late - early
-  claim given_before(rhythms, early) + Int(rhythms.winner(early).includes(early))
-    <= given_before(rhythms, late)
+  claim slow_count_before(rhythms, early) + Int(rhythms.winner(early).includes(early))
+    <= slow_count_before(rhythms, late)
 
   if early < late - 1 { count_grows(rhythms, early, late - 1) }
 }

@@ -12,7 +12,7 @@ proof fn counts_days(pattern: Pattern, start: Day, day: Day) {
   require start <= day
   decreases day - start
   claim if pattern.repeat is :daily {
-    pattern.dates_before(start, day) == (day - start).ceil_div(pattern.interval)
+    pattern.slow_count_before(start, day) == (day - start).ceil_div(pattern.interval)
   }
 
   if start < day { counts_days(pattern, start, day - 1) }
@@ -23,7 +23,7 @@ proof fn counts_weeks(pattern: Pattern, start: Day, day: Day) {
   decreases day - start
   claim if pattern.repeat is :weekly(weekdays) {
     weeks = week(day) - week(start)
-    pattern.dates_before(start, day)
+    pattern.slow_count_before(start, day)
       == weeks.ceil_div(pattern.interval) * weekdays_before(weekdays, 7)
         + (if weeks % pattern.interval == 0 {
           weekdays_before(weekdays, Int(weekday(day)))
@@ -54,7 +54,7 @@ proof fn counts_months(pattern: Pattern, start: Day, day: Day) {
   claim month(start) <= month(day)
   claim if pattern.repeat is :monthly(day_of_month) {
     months = month(day) - month(start)
-    pattern.dates_before(start, day)
+    pattern.slow_count_before(start, day)
       == long_months(day_of_month, month(start), months, pattern.interval)
         + Int(months % pattern.interval == 0 and day_of_month < time.Date.from_day_number(day).day)
         - Int(day_of_month < time.Date.from_day_number(start).day)

@@ -102,7 +102,7 @@ pub proof fn has_its_count(one: Series, count: Int, day: Int) {
   require pattern.earliest <= day <= pattern.latest + 1
   decreases day - pattern.earliest
   claim range_list(pattern.earliest, day).count(n => Day.of(n) is some(date) and one.has_date(date))
-    == min(count, counter.given_before(one.rhythms, day))
+    == min(count, counter.slow_count_before(one.rhythms, day))
 
   if pattern.earliest < day { has_its_count(one, count, day - 1) }
 }
