@@ -160,6 +160,8 @@ pub fn Series.stranded_effect(self, author: Str, day: Day) -> Effect? {
 }
 
 pub fn Series.revise(edit self, origin: Origin, revision: Revision) {
+  // An earlier pattern could give dates before the first day, where an agenda doesn't look. No edit
+  // has one, since refusals.accept refuses such a split on its author's device.
   require (revision.from else @first_day) >= @first_day
 
   // No revision touches an exception, and a new time neither adds nor removes an occurrence.
@@ -356,12 +358,12 @@ pub spec fn Series.falls_in(self, original: Day, first: Day, last: Day) -> Bool 
   @occurrence(original) is some(due) and first <= due.slot.day <= last
 }
 
-// How often an agenda asks whether a series is over. Counting its dates can cost as much as
-// walking through a few weeks, which a short agenda shouldn't pay for.
+// How often an agenda asks whether it can stop its walk. Counting a series' dates can cost as much
+// as walking through a few weeks, which a short agenda shouldn't pay for.
 const days_between_checks = 64
 
 // Every original date whose occurrence could fall in the range. It walks through the range from the
-// series' first day, and stops soon after its end.
+// series' first day, and stops soon after it can tell that the rest has no occurrence.
 fn Series.candidates(self, first: Day, last: Day) -> Set<Day> {
   claim every day: Day {
     if (first <= day <= last and @has_date(day)) or @standing.has(day) { result.has(day) }
@@ -370,22 +372,46 @@ fn Series.candidates(self, first: Day, last: Day) -> Set<Day> {
   var days = Set.of(@standing.keys())
   start = max(first, @first_day)
   for next in start..last + 1 {
-    if (next + 1 - start) % days_between_checks == 0 and @is_over(next, last) { break }
+    is_time_to_check = (next + 1 - start) % days_between_checks == 0
+    if is_time_to_check and (@has_ended_before(next) or @counts_no_dates(next, last)) { break }
     if @gives(next) { days.add(next) }
   }
 
   days
 }
 
-// Whether the series has ended by `from`, or has no dates left to count from then up to `last`.
-fn Series.is_over(self, from: Day, last: Day) -> Bool {
+// Whether an ending rules out that day, and so every later one.
+fn Series.has_ended_before(self, day: Day) -> Bool {
   claim if result {
-    every day: Day {
-      if from <= day <= last { not @has_date(day) }
-    }
+    every later: Day { later < day or not @has_date(later) }
   }
 
   // A count never falls, so one that has reached its limit stays there.
+  prove every later: Day {
+    if day < later {
+      counter.slow_count_before(@rhythms, day) <= counter.slow_count_before(@rhythms, later)
+    }
+  } by {
+    counter.count_grows(@rhythms, day, later)
+  }
+
+  @ends.any(end => not @ending_allows(end.ending, day))
+}
+
+// Whether the counter shows that the patterns give no date from `first` to `last`. They may give
+// more after that, so the series needn't have ended.
+//
+// It's for an `after` that's never reached because the patterns have stopped giving dates, as
+// `monthly 30 every 12` does in February. No other ending depends on the patterns. So a series that
+// never had an `after` keeps no counter, and for it this is always false.
+fn Series.counts_no_dates(self, first: Day, last: Day) -> Bool {
+  claim if result {
+    every day: Day {
+      if first <= day <= last { not @has_date(day) }
+    }
+  }
+
+  // A date between the two would have made the later count larger.
   prove every early: Day, late: Day {
     if early < late {
       counter.slow_count_before(@rhythms, early) + Int(@rhythms.winner(early).includes(early))
@@ -395,9 +421,10 @@ fn Series.is_over(self, from: Day, last: Day) -> Bool {
     counter.count_grows(@rhythms, early, late)
   }
 
-  if @ends.any(end => not @ending_allows(end.ending, from)) { return true }
   some(kept) = @counter else return false
-  not @gives(last) and kept.count_before(@rhythms, from) == kept.count_before(@rhythms, last)
+
+  // A count is of the dates before its day, so equal counts say nothing about `last` itself.
+  not @gives(last) and kept.count_before(@rhythms, first) == kept.count_before(@rhythms, last)
 }
 
 // Whether its date has no occurrence, for the reason that it gives.

@@ -150,6 +150,15 @@ test "a count works at both ends of the calendar, and if the patterns give fewer
   expect series.agenda(first, min(first + 30, date("9999-12-31"))).size == wanted
 }
 
+// With these gaps, the agenda asks whether it can stop both before the last day and on it.
+test "a range's last day is listed, however long the gap before it" {
+  gap = each(1..=3 * days_between_checks)
+  var series = Series(jan(1), Pattern { repeat: :daily, interval: gap }, nine)
+  series.end(made_by("ann"), :after(2))
+  if each(false, true) { series.end(made_by("bob", ["ann"]), :endless) }
+  expect series.agenda(jan(1), jan(1 + gap)).map(shown => shown.original) == [jan(1), jan(1 + gap)]
+}
+
 test "a carried cancellation replaces moves and its author's own, and leaves others' alone" {
   var series = standup()
   for author in ["ann", "dan"] { series.edit_occurrence(made_by(author), jan(11), :cancel) }
