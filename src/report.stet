@@ -36,31 +36,27 @@ pub fn agenda(known: Calendar, first: Day, last: Day) -> List<Text> {
   lines + known.stranded().map(entry => stranded_line(labels[entry.series], entry.stranded))
 }
 
-// What a script on this device would call the series. Only claims use it.
-fn label_of(known: Calendar, id: SeriesId) -> Text {
+// The spec of a series' label: it has the creator just if several series have that name. It looks
+// at the series themselves, and not at the index that `indexed_label` uses, so keep the two apart.
+spec fn label_of(known: Calendar, id: SeriesId) -> Text {
+  is_shared = known.series.keys().count(other => other.name == id.name) > 1
+  if is_shared { "{id.creator}/{id.name}" } else { id.name }
+}
+
+// What a script on this device would call the series.
+fn indexed_label(known: Calendar, id: SeriesId) -> Text {
+  claim result == label_of(known, id)
+
   if known.named(id.name).size > 1 { "{id.creator}/{id.name}" } else { id.name }
 }
 
+// Each is worked out once, since a series may have many lines.
 fn labels_in(known: Calendar) -> Map<SeriesId, Text> {
   claim every id, _ in known.series { result.get(id) == label_of(known, id) }
 
-  ids = known.series.keys()
-  var uses = Map<Text, Int>()
-  for at, id in ids {
-    invariant every name: Text {
-      (uses.get(name) else 0) == ids[..at].count(done => done.name == name)
-    }
-
-    uses.increment(id.name)
-  }
-
-  prove every name: Text { (uses.get(name) else 0) == ids.count(id => id.name == name) }
-  prove every name: Text { known.named(name).size == ids.count(id => id.name == name) }
-  prove every id in ids {
-    uses.has(id.name) and uses[id.name] == known.named(id.name).size
-  }
-
-  Map.of(ids, id => (id, if uses[id.name] > 1 { "{id.creator}/{id.name}" } else { id.name }))
+  var labels = Map<SeriesId, Text>()
+  for id, _ in known.series { labels[id] = indexed_label(known, id) }
+  labels
 }
 
 fn occurrence_line(label: Str, shown: Occurrence) -> Text {
