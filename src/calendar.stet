@@ -282,9 +282,7 @@ pub spec fn StrandedEntry.is_before(self, other: StrandedEntry) -> Bool {
 
 // Every stranded exception, in order of original date. It takes no range, so that none is hidden.
 pub fn Calendar.stranded(self) -> List<StrandedEntry> {
-  claim every entry: StrandedEntry { result.has(entry) == @strands(entry.series, entry.stranded) }
-
-  // None is listed more often than it's held, and they're in order.
+  // Each is listed as often as it's held, nothing else is, and they're in order.
   claim every entry: StrandedEntry { result.count_of(entry) == @stranded_copies(entry) }
   claim every j in 0..result.size, i in 0..j { not result[j].is_before(result[i]) }
 
@@ -294,11 +292,7 @@ pub fn Calendar.stranded(self) -> List<StrandedEntry> {
       entries.count_of(entry) == if _rest.has(entry.series) { 0 } else { @stranded_copies(entry) }
     }
 
-    invariant every entry: StrandedEntry {
-      entries.has(entry) == (not _rest.has(entry.series) and @strands(entry.series, entry.stranded))
-    }
-
-    entries.append(one.stranded().map(stranded => StrandedEntry { series: key, stranded }))
+    entries.append(stranded_entries_of(key, one.stranded()))
   }
 
   entries.sort_by(entry => {
@@ -308,4 +302,13 @@ pub fn Calendar.stranded(self) -> List<StrandedEntry> {
   })
 
   entries
+}
+
+fn stranded_entries_of(series: SeriesId, items: [Stranded]) -> List<StrandedEntry> {
+  claim every entry: StrandedEntry {
+    result.count_of(entry)
+      == if entry.series == series { items.count_of(entry.stranded) } else { 0 }
+  }
+
+  items.map(stranded => StrandedEntry { series, stranded })
 }

@@ -44,12 +44,7 @@ pub fn made(origin: Origin, action: Action) -> Exception? {
 // `standing` holds an occurrence's exceptions that nothing has replaced. Concurrent ones all stay,
 // even though only one takes effect, since each has to be listed if they're ever stranded.
 pub fn apply(edit standing: List<Exception>, origin: Origin, action: Action) {
-  claim every exception: Exception {
-    standing.has(exception)
-      == (made(origin, action) == exception
-        or ((old standing).has(exception) and not replaces(origin, action, exception)))
-  }
-
+  // It adds the exception that the edit makes, and drops just those that it replaces.
   claim every exception: Exception {
     standing.count_of(exception)
       == (if made(origin, action) == exception { 1 } else { 0 })

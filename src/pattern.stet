@@ -29,8 +29,6 @@ pub fn Rhythm.count_before(self, day: Day) -> Int { @pattern.count_before(@start
 
 // The intervals are counted from the day, week or month that `start` is in.
 pub fn Pattern.includes(self, start: Day, day: Day) -> Bool {
-  claim if result { day >= start }
-
   // It gives just the dates that it names, in every `interval`th day, week or month.
   claim result
     == (day >= start and @repeat.names(day) and @repeat.periods(start, day) % @interval == 0)

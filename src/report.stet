@@ -29,6 +29,11 @@ pub fn agenda(known: Calendar, first: Day, last: Day) -> List<Text> {
   }
 
   labels = labels_in(known)
+
+  // Each stranded exception is in one of the series, and so has a label.
+  prove every entry in stranded { known.stranded_copies(entry) > 0 }
+  prove every entry in stranded { labels.get(entry.series) == label_of(known, entry.series) }
+
   var lines = known.agenda(first, last)
     .map(entry => { occurrence_line(labels[entry.series], entry.occurrence) })
 

@@ -231,7 +231,7 @@ pub fn Series.edit_occurrence(edit self, origin: Origin, original: Day, action: 
         and (action is not :dismiss or origin.author == exception.id.author))
   }
 
-  claim if exceptions.made(origin, action) is some(new) { @exceptions_on(original).has(new) }
+  // It adds the exception that it makes, and drops just those that it replaces.
   claim every exception: Exception {
     @exceptions_on(original).count_of(exception)
       == (if exceptions.made(origin, action) == exception { 1 } else { 0 })
@@ -434,11 +434,7 @@ pub spec fn Series.is_stranding(self, item: Stranded) -> Bool {
 
 // These are kept, and apply again if a later pattern or ending brings their dates back.
 pub fn Series.stranded(self) -> List<Stranded> {
-  // Every exception that fits no occurrence is listed, and no other.
-  claim every item: Stranded {
-    result.has(item) == (@exceptions_on(item.original).has(item.exception) and @is_stranding(item))
-  }
-
+  // Every exception that fits no occurrence is listed as often as it's held, and no other is.
   claim every item: Stranded {
     result.count_of(item)
       == if not @is_stranding(item) {
@@ -457,13 +453,6 @@ pub fn Series.stranded(self) -> List<Stranded> {
         } else {
           @exceptions_on(item.original).count_of(item.exception)
         }
-    }
-
-    invariant every item: Stranded {
-      listed.has(item)
-        == (not _rest.has(item.original)
-          and @exceptions_on(item.original).has(item.exception)
-          and @is_stranding(item))
     }
 
     if @occurs(original) { continue }
