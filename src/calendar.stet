@@ -47,39 +47,8 @@ pub fn Calendar.named(self, name: Str) -> [SeriesId] { @by_name.get(name) else [
 // Call this once for each edit, after all those that its author had seen. Any such order gives the
 // same agenda.
 pub fn Calendar.apply(edit self, update: Edit) {
-  // A cancellation takes effect, whatever has been done to the series' time or to the occurrence.
-  claim if update.change is :occurrence(id, day, :cancel) and (old self).occurs(id, day) {
-    @shows_canceled(id, day)
-  }
-
-  // Each edit to an occurrence adds the exception that it makes, and drops those that it undoes.
-  claim every id: SeriesId, day: Day, exception: Exception {
-    @copies(id, day, exception)
-      == (if history.makes(update, id, day, exception) { 1 } else { 0 })
-        + if history.undoes(update, id, day, exception) {
-          0
-        } else {
-          (old self).copies(id, day, exception)
-        }
-  }
-
-  // Each revision takes effect from its day on, in place of just what its author had seen.
-  claim every id: SeriesId, setting: Setting<Value>, day: Day {
-    @offers(id, setting, day)
-      == (@series.get(id) is some(one)
-        and ((history.sets(update, id, one.first_day, setting) and setting.from <= day)
-          or ((old self).offers(id, setting, day)
-            and not history.overrides(update, id, one.first_day, setting, day))))
-  }
-
-  // An ending replaces just those that its author had seen, and no other edit alters one.
-  claim every id: SeriesId, end: End {
-    @has_end(id, end)
-      == (history.ends(update, id, end)
-        or ((old self).has_end(id, end) and not history.lifts(update, id, end)))
-  }
-
-  // A series comes from the edit that creates it, and no edit removes it or changes how it began.
+  // Series: one comes from the edit that creates it, and no edit removes it or changes how it
+  // began.
   claim every id: SeriesId {
     @series.has(id) == ((old @series).has(id) or id == history.series_of(update))
   }
@@ -90,16 +59,60 @@ pub fn Calendar.apply(edit self, update: Edit) {
     if (old self).began_with(id, new) { @began_with(id, new) }
   }
 
-  claim every id, one in old @series { @series.get(id)?.first_day == one.first_day }
+  // Patterns and times: a revision applies from its day on, in place of just what its author had
+  // seen.
+  claim every id: SeriesId, setting: Setting<Value>, day: Day {
+    @offers(id, setting, day)
+      == (@series.get(id) is some(one)
+        and ((history.sets(update, id, one.first_day, setting) and setting.from <= day)
+          or ((old self).offers(id, setting, day)
+            and not history.overrides(update, id, one.first_day, setting, day))))
+  }
 
-  // An occurrence that's canceled stays canceled when a series' time changes.
+  // Endings: one replaces just those that its author had seen, and no other edit alters one.
+  claim every id: SeriesId, end: End {
+    @has_end(id, end)
+      == (history.ends(update, id, end)
+        or ((old self).has_end(id, end) and not history.lifts(update, id, end)))
+  }
+
+  // Exceptions: an edit adds the one that it makes, and drops those that it undoes.
+  claim every id: SeriesId, day: Day, exception: Exception {
+    @copies(id, day, exception)
+      == (if history.makes(update, id, day, exception) { 1 } else { 0 })
+        + if history.undoes(update, id, day, exception) {
+          0
+        } else {
+          (old self).copies(id, day, exception)
+        }
+  }
+
+  // The rest name harms to a user. They'd catch a mistake that the code shared with the rules
+  // above.
+  //
+  // An exception stays on its date, unless the edit names that very date.
+  claim every id: SeriesId, day: Day, exception: Exception {
+    if (old self).holds(id, day, exception) != @holds(id, day, exception) {
+      (update.change is :occurrence(target, original, _) and target == id and original == day)
+        or (update.change is :carry(target, carry)
+          and target == id
+          and (carry.from == day or carry.to == day))
+    }
+  }
+
+  // A cancellation takes effect, whatever has been done to the series' time or to the occurrence.
+  claim if update.change is :occurrence(id, day, :cancel) and (old self).occurs(id, day) {
+    @shows_canceled(id, day)
+  }
+
+  // The occurrence stays canceled when the series' time changes.
   claim if update.change is :revise(_, revision) and revision.pattern is none {
     every id: SeriesId, day: Day {
       if (old self).shows_canceled(id, day) { @shows_canceled(id, day) }
     }
   }
 
-  // Nor does a move undo a cancellation.
+  // It stays canceled when it's moved, too.
   claim if update.change is :occurrence(id, day, :move(_)) and (old self).shows_canceled(id, day) {
     @shows_canceled(id, day)
   }
@@ -109,16 +122,6 @@ pub fn Calendar.apply(edit self, update: Edit) {
   claim every id: SeriesId, day: Day, exception: Exception {
     if exception.effect is :canceled and (old self).holds(id, day, exception) {
       @is_canceled_by(id, day, exception.id.author) or history.withdraws(update, id, day, exception)
-    }
-  }
-
-  // An exception stays on its date, unless the edit names that very date.
-  claim every id: SeriesId, day: Day, exception: Exception {
-    if (old self).holds(id, day, exception) != @holds(id, day, exception) {
-      (update.change is :occurrence(target, original, _) and target == id and original == day)
-        or (update.change is :carry(target, carry)
-          and target == id
-          and (carry.from == day or carry.to == day))
     }
   }
 

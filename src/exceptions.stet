@@ -57,7 +57,7 @@ pub fn apply(edit standing: List<Exception>, origin: Origin, action: Action) {
 
 // Whether an exception on a carry's second date makes way for the one that's carried there. A move
 // does, and so does the author's own cancellation for another, so that they never have two.
-fn makes_way(there: Exception, origin: Origin, carried: Effect) -> Bool {
+pub fn makes_way(there: Exception, origin: Origin, carried: Effect) -> Bool {
   origin.seen.has(there.id) and match there.effect {
     :moved(_) => true
     :canceled => carried is :canceled and there.id.author == origin.author

@@ -252,22 +252,18 @@ pub fn Series.edit_occurrence(edit self, origin: Origin, original: Day, action: 
 pub fn Series.carry(edit self, origin: Origin, carry: Carry) {
   claim every day: Day { @occurs(day) == (old self).occurs(day) }
 
+  // It adds one exception on the second date, and drops just those that it replaces on either.
+  claim every day: Day, exception: Exception {
+    is_dropped = (day == carry.from and exceptions.replaces(origin, :dismiss, exception))
+      or (day == carry.to and exceptions.makes_way(exception, origin, carry.effect))
+    @exceptions_on(day).count_of(exception)
+      == Int(day == carry.to and exception == Exception { id: origin.id(), effect: carry.effect })
+        + if is_dropped { 0 } else { (old self).exceptions_on(day).count_of(exception) }
+  }
+
   // No occurrence that was canceled takes place again, unless its cancellation was carried away.
   claim every day: Day {
     if day != carry.from and (old self).is_canceled(day) { @is_canceled(day) }
-  }
-
-  // If nothing concurrent is there, the second date has just the carried exception and other
-  // authors' cancellations.
-  claim if (every there in (old self).exceptions_on(carry.to) { origin.seen.has(there.id) })
-      and (carry.effect is :canceled or not (old self).is_canceled(carry.to)) {
-    every exception: Exception {
-      @exceptions_on(carry.to).has(exception)
-        == (exception == Exception { id: origin.id(), effect: carry.effect }
-          or ((old self).exceptions_on(carry.to).has(exception)
-            and exception.effect is :canceled
-            and exception.id.author != origin.author))
-    }
   }
 
   // Other authors' exceptions on the first date stay there.
