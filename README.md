@@ -149,7 +149,7 @@ The rules below share three gaps:
 - A device's calendar is the result of just the edits in its log, before and after a crash.
   src/history.stet says what that result is.
 - Devices with the same edits list the same occurrences and stranded exceptions, in the same order,
-  in whatever order the edits came (src/convergence.stet).
+  in whatever order the edits came (src/rules/convergence.stet).
 - When one device asks another for edits, the answer has just those that it lacked. Once it has taken
   the whole answer, however late, it has every edit that the other had when it answered.
 - `settle` only ends when the connected devices have the same edits. Its line has exactly three

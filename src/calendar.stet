@@ -23,7 +23,7 @@ pub type Change =
   | revise(SeriesId, Revision)
   | end(SeriesId, Ending)
   | occurrence(SeriesId, original: Day, Action)
-  | carry(SeriesId, Carry)  // It's one edit, so no device can have just half of it.
+  | carry(SeriesId, Carry)  // It's one edit, so no device has half of it (rules/carries.stet).
 
 // What devices save and exchange.
 pub data Edit { origin: Origin, change: Change }

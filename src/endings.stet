@@ -1,4 +1,5 @@
 // Where a series ends, and how its endings merge. They do so apart from its pattern and its time.
+// rules/endings.stet proves what that means for a whole series.
 import ./pattern { Day }
 import ./version { EditId, Origin }
 

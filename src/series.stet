@@ -57,11 +57,16 @@ pub spec fn Series.offers(self, setting: Setting<Value>, day: Day) -> Bool {
   }
 }
 
-// Whether that date is past that ending. The count is of the dates that the patterns give.
+// How many dates its patterns give before that day, whatever the endings are.
+pub spec fn Series.slow_count_before(self, day: Int) -> Int {
+  counter.slow_count_before(@rhythms, day)
+}
+
+// Whether that date is past that ending.
 pub spec fn Series.is_past(self, ending: Ending, day: Day) -> Bool {
   match ending {
     :on(last) => day > last
-    :after(count) => counter.slow_count_before(@rhythms, day) >= count
+    :after(count) => @slow_count_before(day) >= count
     :endless => false
     :deleted => true
   }
@@ -384,9 +389,7 @@ fn Series.has_ended_before(self, day: Day) -> Bool {
 
   // A count never falls, so one that has reached its limit stays there.
   prove every later: Day {
-    if day < later {
-      counter.slow_count_before(@rhythms, day) <= counter.slow_count_before(@rhythms, later)
-    }
+    if day < later { @slow_count_before(day) <= @slow_count_before(later) }
   } by {
     counter.count_grows(@rhythms, day, later)
   }
@@ -410,8 +413,8 @@ fn Series.counts_no_dates(self, first: Day, last: Day) -> Bool {
   // A date between the two would have made the later count larger.
   prove every early: Day, late: Day {
     if early < late {
-      counter.slow_count_before(@rhythms, early) + Int(@rhythms.winner(early).includes(early))
-        <= counter.slow_count_before(@rhythms, late)
+      @slow_count_before(early) + Int(@rhythms.winner(early).includes(early))
+        <= @slow_count_before(late)
     }
   } by {
     counter.count_grows(@rhythms, early, late)

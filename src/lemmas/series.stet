@@ -1,5 +1,4 @@
-// The part of src/convergence.stet's proof that needs to see inside a series, and two rules about
-// endings. Nothing here runs.
+// The part of src/rules/convergence.stet's proof that needs to see inside a series.
 part of series
 
 pub spec fn Series.began_like(self, other: Series) -> Bool {
@@ -92,26 +91,4 @@ spec fn of_rhythm(x: Setting<Rhythm>) -> Setting<Value> {
 
 spec fn of_minute(x: Setting<Minute>) -> Setting<Value> {
   Setting { id: x.id, from: x.from, value: Value.minute(x.value) }
-}
-
-// A series whose only ending is `after N` has N occurrences, however it's split, unless its
-// patterns give fewer dates. With `pattern.latest + 1` for `day`, that's all the occurrences that
-// it ever has.
-pub proof fn has_its_count(one: Series, count: Int, day: Int) {
-  require one.ends.size == 1, one.ends[0].ending is :after(limit) and limit == count
-  require pattern.earliest <= day <= pattern.latest + 1
-  decreases day - pattern.earliest
-  claim range_list(pattern.earliest, day).count(n => Day.of(n) is some(date) and one.has_date(date))
-    == min(count, counter.slow_count_before(one.rhythms, day))
-
-  if pattern.earliest < day { has_its_count(one, count, day - 1) }
-}
-
-// Lifting an ending gives back every occurrence as it was.
-pub fn end_and_reopen(edit one: Series, ender: Origin, ending: Ending, reopener: Origin) {
-  proved require one.ends.is_empty(), reopener.seen.has(ender.id())
-  claim every day: Day { one.occurrence(day) == (old one).occurrence(day) }
-
-  one.end(ender, ending)
-  one.end(reopener, :endless)
 }

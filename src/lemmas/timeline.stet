@@ -1,4 +1,4 @@
-// The part of src/convergence.stet's proof that needs to see inside a timeline.
+// The part of src/rules/convergence.stet's proof that needs to see inside a timeline.
 part of timeline
 
 pub spec fn Timeline.ties(self, x: Setting<T>, y: Setting<T>, day: Day) -> Bool {

@@ -1,17 +1,17 @@
-// The proofs that devices with the same edits show the same agenda, that one exchange brings a
-// device up to date, and that no device has half of a carry. Nothing here runs.
+// The proofs that devices with the same edits show the same agenda, and that one exchange brings a
+// device up to date. Nothing here runs.
 //
 // Node's claims give a calendar's contents in terms of its log, with no mention of order. What's
 // left to show is that no choice among those contents ends in a tie.
-import ./calendar { Calendar, Edit, Entry, NewSeries, SeriesId, StrandedEntry }
-import ./endings { End }
-import ./exceptions { Exception }
-import ./history
-import ./node { Node }
-import ./pattern { Day }
-import ./series { Carry, Value }
-import ./timeline { Setting }
-import ./version { Version }
+import ../calendar { Entry, SeriesId, StrandedEntry }
+import ../endings { End }
+import ../exceptions { Exception }
+import ../history
+import ../node { Node }
+import ../pattern { Day }
+import ../series { Value }
+import ../timeline { Setting }
+import ../version { Version }
 
 pub spec fn has_edits_of(a: Node, b: Node) -> Bool {
   every theirs in b.log {
@@ -171,46 +171,4 @@ pub fn catch_up(edit asker: Node, edit other: Node, asked: Version) {
   }
 
   if other.receive(:ask(asked)) is some(answer) { _ = asker.receive(answer) }
-}
-
-// A carry is all or nothing, in every state that a device can be in. `taken` is the exception that
-// it takes off its first date.
-pub proof fn carry_is_whole(a: Node, update: Edit, id: SeriesId, carry: Carry, taken: Exception) {
-  require update.change == :carry(id, carry)
-  require taken.id.author == update.origin.author, update.origin.seen.has(taken.id)
-  require every saved in a.log {
-    if saved.origin.id() == update.origin.id() { identical(saved, Frozen.of(update)) }
-  }
-
-  spec put = Exception { id: update.origin.id(), effect: carry.effect }
-
-  // With the edit it has both halves, and without it neither, apart from what other edits undid.
-  claim if a.version.has(put.id) {
-    not a.calendar.holds(id, carry.from, taken)
-      and a.calendar.holds(id, carry.to, put) != another_undoes(a, update, id, carry.to, put)
-  }
-
-  claim if not a.version.has(put.id) {
-    not a.calendar.holds(id, carry.to, put)
-      and a.calendar.holds(id, carry.from, taken)
-        == ((any saved in a.log { history.makes(saved, id, carry.from, taken) })
-          and not another_undoes(a, update, id, carry.from, taken))
-  }
-
-  prove a.calendar.holds(id, carry.from, taken) == (a.calendar.copies(id, carry.from, taken) > 0)
-  prove a.calendar.holds(id, carry.to, put) == (a.calendar.copies(id, carry.to, put) > 0)
-  prove a.calendar.holds(id, carry.from, taken) == history.stands(a.log, id, carry.from, taken)
-  prove a.calendar.holds(id, carry.to, put) == history.stands(a.log, id, carry.to, put)
-}
-
-spec fn another_undoes(
-  a: Node,
-  update: Edit,
-  id: SeriesId,
-  day: Day,
-  exception: Exception,
-) -> Bool {
-  any saved in a.log {
-    saved.origin.id() != update.origin.id() and history.undoes(saved, id, day, exception)
-  }
 }
