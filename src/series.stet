@@ -390,8 +390,6 @@ fn Series.has_ended_before(self, day: Day) -> Bool {
   // A count never falls, so one that has reached its limit stays there.
   prove every later: Day {
     if day < later { @slow_count_before(day) <= @slow_count_before(later) }
-  } by {
-    counter.count_grows(@rhythms, day, later)
   }
 
   @ends.any(end => not @ending_allows(end.ending, day))
@@ -416,8 +414,6 @@ fn Series.counts_no_dates(self, first: Day, last: Day) -> Bool {
       @slow_count_before(early) + Int(@rhythms.winner(early).includes(early))
         <= @slow_count_before(late)
     }
-  } by {
-    counter.count_grows(@rhythms, early, late)
   }
 
   some(kept) = @counter else return false

@@ -27,13 +27,3 @@ pub proof fn same_count(a: Timeline<Rhythm>, b: Timeline<Rhythm>, day: Day) {
 
   if earliest < day { same_count(a, b, day - 1) }
 }
-
-// A later day's count has all that an earlier day's has, and that day too if it's given.
-pub proof fn count_grows(rhythms: Timeline<Rhythm>, early: Day, late: Day) {
-  require early < late
-  decreases late - early
-  claim slow_count_before(rhythms, early) + Int(rhythms.winner(early).includes(early))
-    <= slow_count_before(rhythms, late)
-
-  if early < late - 1 { count_grows(rhythms, early, late - 1) }
-}
