@@ -14,7 +14,7 @@ pub type Refusal =
   | is_up
   | name_taken
   | unknown_series
-  | shared_name(List<SeriesId>)
+  | shared_name(choices: Text)
   | before_start
   | no_occurrence
   | is_canceled
@@ -27,10 +27,7 @@ pub fn Refusal.message(self) -> Text {
     :is_up => "the device is already running"
     :name_taken => "there's already a series with that name"
     :unknown_series => "this device has no such series"
-    :shared_name(ids) => {
-      choices = ids.map(id => "{id.creator}/{id.name}").sorted().join(" or ")
-      "several series have that name, so write {choices}"
-    }
+    :shared_name(choices) => "several series have that name, so write {choices}"
     :before_start => "the series starts after that date"
     :no_occurrence => "no occurrence has that original date"
     :is_canceled => "that occurrence is canceled"
@@ -82,7 +79,10 @@ fn resolve(known: Calendar, series: SeriesName) -> SeriesId {
   match known.named(series.name) {
     [] => fail Refusal.unknown_series
     [id] => id
-    several => fail Refusal.shared_name(several)
+    several => {
+      choices = several.map(id => "{id.creator}/{id.name}").sorted().join(" or ")
+      fail Refusal.shared_name(choices)
+    }
   }
 }
 

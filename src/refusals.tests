@@ -30,7 +30,8 @@ test "a name is only used once" {
 test "a name that several series share needs its creator" {
   bobs = SeriesId { creator: "bob", name: "standup" }
   known = calendar_with([standup, bobs], "cat", [])
-  expect refusal(known, "cat", :end(standup_name, :deleted)) == :shared_name([standup, bobs])
+  expect refusal(known, "cat", :end(standup_name, :deleted))
+    == :shared_name("ann/standup or bob/standup")
   expect accept(known, "cat", :end(SeriesName { ..standup_name, creator: "bob" }, :deleted))
     == :end(bobs, :deleted)
   expect refusal(known, "cat", :end(SeriesName { ..standup_name, creator: "cat" }, :deleted))
