@@ -9,10 +9,9 @@ def day_text(day):
     return f"{day:%a} {day}".lower()
 
 
-def expect_agenda(commands, first, last, lines, timeout=None):
-    """Runs the commands on five devices, each of which then has to list just these lines."""
-    script = ["devices " + " ".join(devices), *commands, f"agenda {first} {last}"]
-    printed = subprocess.run(
+def run(script, timeout=None):
+    """Returns the lines that the built program prints for a script's lines. It has to exit with 0."""
+    return subprocess.run(
         [os.environ["PROGRAM"]],
         input="\n".join(script),
         stdout=subprocess.PIPE,
@@ -20,6 +19,12 @@ def expect_agenda(commands, first, last, lines, timeout=None):
         check=True,
         timeout=timeout,
     ).stdout.splitlines()
+
+
+def expect_agenda(commands, first, last, lines, timeout=None):
+    """Runs the commands on five devices, each of which then has to list just these lines."""
+    script = ["devices " + " ".join(devices), *commands, f"agenda {first} {last}"]
+    printed = run(script, timeout)
 
     expected = [f"agenda from {day_text(first)} to {day_text(last)}"]
     for device in devices:
